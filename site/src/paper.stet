@@ -1,0 +1,88 @@
+// The written column sum. Like real paper, it takes any mark, right or wrong.
+import ./places { Number, Place }
+
+// A column's printed digit is at level 0. Crossing out the number at one level makes room for a
+// rewrite of that level, which is the number that a crossing at the next level goes through.
+pub type Mark =
+  | crossing(place: Place, level: Size)
+  | rewrite(place: Place, level: Size)
+  | payback(place: Place)  // The little 1 by the bottom number, from "borrow and pay back".
+  | answer(place: Place)
+
+pub fn Mark.column(self) -> Place {
+  match self {
+    :crossing(place, _) | :rewrite(place, _) | :payback(place) | :answer(place) => place
+  }
+}
+
+// Something done with the pencil or its eraser.
+pub type Stroke =
+  | cross_out(place: Place)
+  | rewrite(place: Place, level: Size, number: Number)
+  | pay_back(place: Place)
+  | answer(place: Place, number: Number)
+  | erase(mark: Mark)
+
+pub data Column {
+  rewrites: List<Number> = [],
+  is_top_crossed: Bool = false,
+  is_paid_back: Bool = false,
+  answer: Number? = none,
+}
+
+pub fn Column.crossings(self) -> Int {
+  @rewrites.size + if @is_top_crossed { 1 } else { 0 }
+}
+
+pub type Paper { columns: [Column; 4] }
+
+pub fn Paper.new() -> Paper {
+  Paper { columns: [Column {}, Column {}, Column {}, Column {}] }
+}
+
+pub fn Paper.column(self, place: Place) -> read Column { @columns[Int(place)] }
+
+pub fn Paper.apply(edit self, stroke: Stroke) {
+  match stroke {
+    :cross_out(place) => @columns[Int(place)].is_top_crossed = true
+    :rewrite(place, level, number) => @columns[Int(place)].rewrite(level, number)
+    :pay_back(place) => @columns[Int(place)].is_paid_back = true
+    :answer(place, number) => @columns[Int(place)].answer = number
+    :erase(mark) => @columns[Int(mark.column())].erase(mark)
+  }
+}
+
+fn Column.rewrite(edit self, level: Size, number: Number) {
+  if level >= @crossings() { return }
+  @cut_back(level, is_crossed: false)
+  @rewrites.push(number)
+}
+
+fn Column.erase(edit self, mark: Mark) {
+  match mark {
+    :crossing(_, level) => if level < @crossings() { @cut_back(level, is_crossed: false) }
+    :rewrite(_, level) => if level < @crossings() { @cut_back(level, is_crossed: true) }
+    :payback(_) => @is_paid_back = false
+    :answer(_) => @answer = none
+  }
+}
+
+// What was written above a mark was built on it, and so goes with it.
+fn Column.cut_back(edit self, level: Size, is_crossed: Bool) {
+  @rewrites.truncate(level)
+  @is_top_crossed = is_crossed
+}
+
+// Every mark in a column, in the order in which they're usually made.
+pub fn Paper.marks(self, place: Place) -> List<Mark> {
+  column = @column(place)
+  var marks = List<Mark>()
+  for level in 0..column.crossings() {
+    marks.push(:crossing(place, level))
+    if level < column.rewrites.size { marks.push(:rewrite(place, level)) }
+  }
+
+  if column.is_paid_back { marks.push(:payback(place)) }
+  if column.answer is not none { marks.push(:answer(place)) }
+  marks
+}

@@ -1,0 +1,53 @@
+// All that has been done on one problem: the mat, the paper and the moves so far.
+import ./mat { Mat, Move }
+import ./paper { Paper, Stroke }
+import ./places { Place }
+import ./problem { Problem }
+
+pub type Act = hand(Move) | pencil(Stroke)
+
+pub type Work {
+  pub readonly problem: Problem,
+  pub readonly mat: Mat,
+  pub readonly paper: Paper,
+  pub readonly moves: List<Move>,
+}
+  claim @mat.start == @problem.start
+  // The moves that marks are paired with account for every block. This is a sum, so their order
+  // makes no difference to what a column holds.
+  claim every place: Place {
+    @mat.held(place) == @problem.top_digit(place) + @moves.sum(move => move.gain(place))
+  }
+
+pub fn Work.new(problem: Problem) -> Work {
+  Work { problem, mat: Mat(problem.start), paper: Paper(), moves: [] }
+}
+
+pub fn Work.apply(edit self, act: Act) {
+  claim @problem == old @problem
+  claim match act {
+    :hand(move) => @mat == (old @mat).after(move) and @paper == old @paper
+    :pencil(_) => @mat == old @mat
+  }
+
+  match act {
+    :hand(move) => {
+      if not @mat.allows(move) { return }
+      @mat = @mat.after(move)
+      @moves.push(move)
+    }
+    :pencil(stroke) => @paper.apply(stroke)
+  }
+}
+
+pub fn Work.after(self, acts: [Act]) -> Work {
+  var work = self
+  for act in acts { work.apply(act) }
+  work
+}
+
+test "a refused move isn't recorded" {
+  work = Work(Problem { start: 403, away: 168 })
+  expect work.after([:hand(:split(:tens)), :hand(:split(:hundreds))]).moves
+    == [Move.split(:hundreds)]
+}
