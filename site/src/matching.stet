@@ -1,0 +1,72 @@
+// Matches the numbers written above one column with the trades that changed that column.
+
+// What one trade did to the column. `trade` is its position among all the trades.
+pub data Change { trade: Int, gain: Gain }
+
+pub type Gain = Int where -10 <= it <= 10
+
+pub fn total(changes: [Change]) -> Int { changes.sum(change => change.gain) }
+
+// Moves out of `free` the changes that explain a jump of `gain` from one number to the next. One
+// trade will do wherever it comes, since the paper needn't follow the mat's order. So will the next
+// few together, as when a 0 is rewritten straight away as 9.
+pub fn take_partners(edit free: List<Change>, gain: Int) -> List<Change> {
+  claim is_permutation(result + free, old free)
+  claim total(result) + total(free) == total(old free)
+  claim result.is_empty() or total(result) == gain
+  claim if gain != 0
+      and (total(old free) == gain or (old free).any(change => change.gain == gain)) {
+    not result.is_empty()
+  }
+
+  if gain == 0 { return [] }
+  if free.find_where(change => change.gain == gain) is some(at) { return [free.remove(at)] }
+  for count in 1..=free.size {
+    if total(free[..count]) == gain {
+      partners: List<Change> = free[..count]
+      free.remove_range(0, count)
+      return partners
+    }
+  }
+
+  []
+}
+
+// `partners` has an entry for each number up to the first that no trade explains.
+pub data Matches { partners: List<List<Change>>, free: List<Change> }
+
+pub fn match_numbers(printed: Int, numbers: [Int], changes: [Change]) -> Matches {
+  // No trade is used twice, lost or made up.
+  claim is_permutation(result.partners.flat_map(group => group) + result.free, changes)
+
+  // A number's partners changed the column by just as much as the number did.
+  claim result.partners.size <= numbers.size
+  claim every level, group in result.partners {
+    not group.is_empty() and total(group) == numbers[level] - number_at(printed, numbers, level)
+  }
+
+  // A number isn't left without a partner if it's what the column now holds, or if an unused trade
+  // explains it.
+  claim if numbers.get(result.partners.size) is some(stray) {
+    jump = stray - number_at(printed, numbers, result.partners.size)
+    jump == 0
+      or (stray != printed + total(changes) and every change in result.free { change.gain != jump })
+  }
+
+  var partners = List<List<Change>>(), free: List<Change> = changes
+  for level, number in numbers {
+    invariant partners.size == level
+    invariant number_at(printed, numbers, level) + total(free) == printed + total(changes)
+
+    group = take_partners(edit free, number - number_at(printed, numbers, level))
+    if group.is_empty() { break }
+    partners.push(group)
+  }
+
+  Matches { partners, free }
+}
+
+// The number that a crossing at this level goes through.
+pub fn number_at(printed: Int, numbers: [Int], level: Int) -> Int {
+  if level == 0 { printed } else { numbers[level - 1] }
+}

@@ -1,0 +1,64 @@
+import ./samples { moved, rewriting }
+
+test "each mark of a trade across a zero is paired with its own trade" {
+  work = moved(403, 168, [:split(:hundreds), :split(:tens)])
+    .after(rewriting(:hundreds, [3]) + rewriting(:tens, [10, 9]) + rewriting(:ones, [13]))
+  expect pairs(work) == [
+    Pair { mark: :crossing(:ones, 0), partners: [:trade(1)] },
+    Pair { mark: :rewrite(:ones, 0), partners: [:trade(1)] },
+    Pair { mark: :crossing(:tens, 0), partners: [:trade(0)] },
+    Pair { mark: :rewrite(:tens, 0), partners: [:trade(0)] },
+    Pair { mark: :crossing(:tens, 1), partners: [:trade(1)] },
+    Pair { mark: :rewrite(:tens, 1), partners: [:trade(1)] },
+    Pair { mark: :crossing(:hundreds, 0), partners: [:trade(0)] },
+    Pair { mark: :rewrite(:hundreds, 0), partners: [:trade(0)] },
+  ]
+}
+
+test "a 9 written straight over a 0 stands for both trades" {
+  work = moved(403, 168, [:split(:hundreds), :split(:tens)]).after(rewriting(:tens, [9]))
+  expect partners(work, :rewrite(:tens, 0)) == [Step.trade(0), :trade(1)]
+  expect unwritten(work, :tens).is_empty()
+  expect unwritten(work, :ones) == [Step.trade(1)]
+}
+
+test "the paper can take two trades in either order" {
+  work = moved(532, 278, [:split(:hundreds), :split(:tens)])
+  expect partners(work.after(rewriting(:tens, [13, 12])), :rewrite(:tens, 1)) == [Step.trade(1)]
+  expect partners(work.after(rewriting(:tens, [2, 12])), :rewrite(:tens, 1)) == [Step.trade(0)]
+}
+
+test "a mark can come before its move" {
+  work = moved(52, 27, []).after(rewriting(:tens, [4]))
+  expect strays(work) == [Mark.crossing(:tens, 0), :rewrite(:tens, 0)]
+  expect strays(work.after([:hand(:split(:tens))])).is_empty()
+}
+
+test "one trade can't be written down twice" {
+  expect strays(moved(52, 27, [:split(:tens)]).after(rewriting(:tens, [4, 3])))
+    == [Mark.crossing(:tens, 1), :rewrite(:tens, 1)]
+}
+
+test "a right crossing keeps its partner under a wrong number" {
+  expect strays(moved(52, 27, [:split(:tens)]).after(rewriting(:ones, [10])))
+    == [Mark.rewrite(:ones, 0)]
+}
+
+test "a trade that's joined back may be written down or left out" {
+  work = moved(58, 23, [:split(:tens), :join(:ones)])
+  expect unwritten(work, :tens).is_empty()
+  expect strays(work.after(rewriting(:tens, [4, 5]))).is_empty()
+  expect unwritten(work.after(rewriting(:tens, [4])), :tens) == [Step.trade(1)]
+}
+
+test "an answer digit waits for its column to be dealt with" {
+  early = moved(52, 27, [:remove(:tens, 2)]).after([:pencil(:answer(:tens, 2))])
+  expect strays(early) == [Mark.answer(:tens)]
+  expect strays(early.after([:pencil(:answer(:tens, 3))])) == [Mark.answer(:tens)]
+  expect partners(early.after([:hand(:split(:tens))]), :answer(:tens)) == [Step.taking(:tens)]
+}
+
+test "paying back has no partner" {
+  expect strays(moved(52, 27, [:split(:tens)]).after([:pencil(:pay_back(:tens))]))
+    == [Mark.payback(:tens)]
+}
