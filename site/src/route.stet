@@ -20,11 +20,16 @@ pub fn next_move(problem: Problem, mat: Mat) -> Move? {
     if extra > 0 { return :put_back(place, extra) }
   }
 
+  // This is the value that would be left in a column and those to its right, after taking away.
+  var spare = 0
+  for place in Place.all {
+    spare += (mat.remaining.at(place) - owed(problem, mat, place)) * place.worth
+    if spare >= 10 * place.worth and mat.remaining.at(place) >= 10 { return :join(place) }
+  }
+
   for place in Place.all {
     count = owed(problem, mat, place)
-    spare = mat.remaining.at(place) - count
-    if spare >= 10 { return :join(place) }
-    if spare < 0 { return :split(nearest_source(mat, place)) }
+    if count > mat.remaining.at(place) { return :split(nearest_source(mat, place)) }
     if count > 0 { return :remove(place, count) }
   }
 

@@ -27,3 +27,10 @@ test "blocks that shouldn't have gone come back first, since a trade may need th
   mat = Mat(403).after(:remove(:hundreds, 4))
   expect next_move(across_zero, mat) == Move.put_back(:hundreds, 3)
 }
+
+test "a needless trade is undone before other work, but ten tens stay if the ones need one" {
+  expect next_move(Problem { start: 458, away: 123 }, Mat(458).after(:split(:hundreds)))
+    == Move.join(:tens)
+  expect next_move(Problem { start: 403, away: 108 }, Mat(403).after(:split(:hundreds)))
+    == Move.split(:tens)
+}

@@ -1,0 +1,71 @@
+// What to do next, with the blocks or the pencil, and when there's nothing left to do.
+import ./pairing
+import ./paper { Mark, Stroke }
+import ./places { Place, left_to_right }
+import ./route
+import ./work { Act, Work }
+
+// The mat is finished, the answer is written, and the paper and the blocks tell the same story.
+pub fn is_done(work: Work) -> Bool {
+  claim if result {
+    written_answer(work) == work.problem.start - work.problem.away
+  }
+
+  route.is_finished(work.problem, work.mat)
+    and Place.all.all(place => is_complete(work, place))
+    and Place.all.all(place => pairing.unwritten(work, place).is_empty())
+    and pairing.strays(work).is_empty()
+}
+
+// The number that someone would read under the line.
+spec fn written_answer(work: Work) -> Int {
+  Place.all.sum(place => (work.paper.column(place).answer else 0) * place.worth)
+}
+
+// A zero at the front of the answer may be left out.
+fn is_complete(work: Work, place: Place) -> Bool {
+  if work.paper.column(place).answer is not none { return pairing.is_answered(work, place) }
+  place != :ones and work.problem.answer() < place.worth
+}
+
+// Mends mistakes first, then lets the paper catch up with the blocks, and only then moves on.
+pub fn next_act(work: Work) -> Act? {
+  claim if result is some(:hand(move)) { route.next_move(work.problem, work.mat) == move }
+
+  if mistakes(work).first() is some(mark) { return :pencil(correction(work, mark)) }
+  move = route.next_move(work.problem, work.mat)
+  is_undoing = move is some(:join(_) | :put_back(_, _))
+  if not is_undoing and catching_up(work) is some(stroke) { return :pencil(stroke) }
+  :hand(try move)
+}
+
+// The strays that finishing the mat wouldn't give a partner. The others were only written early.
+pub fn mistakes(work: Work) -> List<Mark> {
+  rest = route.moves_to_finish(work.problem, work.mat).map(move => Act.hand(move))
+  finished = work.after(rest)
+  pairing.strays(work).filter(mark => pairing.partners(finished, mark).is_empty())
+}
+
+fn correction(work: Work, mistake: Mark) -> Stroke {
+  match mistake {
+    :rewrite(place, level) if not pairing.partners(work, :crossing(place, level)).is_empty() =>
+      :rewrite(place, level, work.mat.held(place))
+    :answer(place) if pairing.is_settled(work, place) =>
+      :answer(place, work.mat.remaining.at(place))
+    else => :erase(mistake)
+  }
+}
+
+fn catching_up(work: Work) -> Stroke? {
+  strays = pairing.strays(work)
+  for place in left_to_right {
+    is_ahead = strays.any(mark => mark is :rewrite(_, _) and mark.column() == place)
+    if is_ahead or pairing.unwritten(work, place).is_empty() { continue }
+    column = work.paper.column(place)
+    if not column.is_top_crossed { return :cross_out(place) }
+    return :rewrite(place, column.rewrites.size, work.mat.held(place))
+  }
+
+  place = try Place.all.first_where(place => not is_complete(work, place))
+  if pairing.is_settled(work, place) { :answer(place, work.mat.remaining.at(place)) } else { none }
+}
