@@ -1,0 +1,123 @@
+// Works out why a mark has no partner, and says so in words for a child.
+import ./hint
+import ./pairing
+import ./paper { Mark }
+import ./places { Place }
+import ./route
+import ./work { Work }
+
+pub type Reason =
+  | early
+  | no_trade
+  | built_on_stray
+  | skipped_zero(empty: Place)
+  | forgot_old_blocks(before: Int)
+  | added_one(source: Place)
+  | counted_after_taking
+  | wrong_count(written: Int)
+  | paid_back
+  | two_digits(written: Int)
+  | upside_down
+  | not_taken
+  | took_too_many
+  | trade_to_come
+  | wrong_answer(written: Int)
+
+pub data Stray { key mark: Mark, reason: Reason }
+
+pub fn strays(work: Work) -> List<Stray> {
+  mistakes = hint.mistakes(work)
+  pairing.strays(work)
+    .map(mark => Stray { mark, reason: reason_for(work, mark, not mistakes.has(mark)) })
+}
+
+fn reason_for(work: Work, mark: Mark, is_early: Bool) -> Reason {
+  match mark {
+    :crossing(place, level) | :rewrite(place, level)
+      if not is_early and is_above_stray(work, place, level) => :built_on_stray
+    :crossing(_, _) => if is_early { :early } else { :no_trade }
+    :rewrite(place, level) if is_early => early_reason(work, place, level)
+    :rewrite(place, level) => rewrite_reason(work, place, level)
+    :payback(_) => :paid_back
+    :answer(place) => answer_reason(work, place)
+  }
+}
+
+fn is_above_stray(work: Work, place: Place, level: Size) -> Bool {
+  level > 0 and pairing.partners(work, :rewrite(place, level - 1)).is_empty()
+}
+
+fn early_reason(work: Work, place: Place, level: Size) -> Reason {
+  source = place.larger() else return :early
+  has_grown = pairing.number_at(work, place, level + 1) > work.mat.held(place)
+  if has_grown and work.mat.held(source) == 0 { :skipped_zero(source) } else { :early }
+}
+
+fn rewrite_reason(work: Work, place: Place, level: Size) -> Reason {
+  before = pairing.number_at(work, place, level)
+  written = pairing.number_at(work, place, level + 1)
+  held = work.mat.held(place)
+  if held == before + 10 and place.larger() is some(source) {
+    if written == 10 { return :forgot_old_blocks(before) }
+    if written == before + 1 { return :added_one(source) }
+  }
+
+  if written != held and written == work.mat.remaining.at(place) { return :counted_after_taking }
+  if held == before { :no_trade } else { :wrong_count(written) }
+}
+
+fn answer_reason(work: Work, place: Place) -> Reason {
+  written = work.paper.column(place).answer else panic("the mark is on the paper")
+  (top, bottom) = (work.problem.top_digit(place), work.problem.bottom_digit(place))
+  owed = route.owed(work.problem, work.mat, place)
+  if written >= 10 { return :two_digits(written) }
+  if top < bottom and written == bottom - top and written != work.problem.answer_digit(place) {
+    return :upside_down
+  }
+
+  if owed > 0 { return :not_taken }
+  if owed < 0 { return :took_too_many }
+  if pairing.is_settled(work, place) { :wrong_answer(written) } else { :trade_to_come }
+}
+
+pub fn Stray.explanation(self, work: Work) -> Text {
+  place = @mark.column()
+  held = held_in_words(work, place)
+  remaining = place.amount(work.mat.remaining.at(place))
+  removed = work.mat.removed.at(place)
+  (top, bottom) = (work.problem.top_digit(place), work.problem.bottom_digit(place))
+  match @reason {
+    :early => "Our pencil got ahead of our hands! We still have {held}. Let's make the trade with the blocks too."
+    :no_trade => "We only change a number when we trade blocks, and no trade goes with this mark. We have {held}."
+    :built_on_stray =>
+      "This carries on from a number that doesn't match the blocks. Let's fix that number first."
+    :skipped_zero(empty) =>
+      "New {place.name} come from breaking a {empty.one}, and we have no {empty.name} yet. "
+        + "Let's break a bigger block to get some."
+    :forgot_old_blocks(before) =>
+      "We got 10 new {place.name}, but we already had {before}. Let's count them all together."
+    :added_one(source) =>
+      "A {source.one} doesn't turn into just 1 {place.one}. It breaks into 10 of them!"
+    :counted_after_taking =>
+      "That's how many are left. The number at the top is how many we had before we took any away, "
+        + "so let's count the tray too."
+    :wrong_count(written) => "The paper says {written}, but we have {held}. Let's count them again."
+    :paid_back => "We didn't borrow, so there's nothing to pay back. We only swap our own blocks, "
+      + "and the bottom number stays the same."
+    :two_digits(written) => "Only one digit fits in each place, so {written} is too big. "
+      + "We always finish with 9 {place.name} or fewer."
+    :upside_down => "That's {bottom} take away {top}, which is upside down! "
+      + "The bottom number tells us how many to take away: {place.amount(bottom)}."
+    :not_taken => "We need to take away {place.amount(bottom)}, and so far we've taken {removed}. "
+      + "Let's take them first, and then count what's left."
+    :took_too_many => "We took away {place.amount(removed)}, but the sum says to take {bottom}. Let's put the extra back."
+    :trade_to_come => "We have {remaining} now, but a trade is going to change that. Let's trade first, and then count."
+    :wrong_answer(written) =>
+      "The paper says {written}, but we have {remaining} left. Let's touch each block and count."
+  }
+}
+
+pub fn held_in_words(work: Work, place: Place) -> Text {
+  amount = place.amount(work.mat.held(place))
+  if work.mat.removed.at(place) > 0 { "{amount}, counting the tray" } else { amount }
+}

@@ -1,0 +1,58 @@
+import ./problem { Problem }
+import ./samples { Whim, moved, rewriting, wander }
+import ./work { Act }
+
+fn reasons(work: Work, acts: [Act]) -> List<Reason> {
+  strays(work.after(acts)).map(stray => stray.reason)
+}
+
+test "a wrong number after a trade is traced to its likely slip" {
+  traded = moved(52, 27, [:split(:tens)])
+  expect reasons(traded, rewriting(:ones, [10])) == [Reason.forgot_old_blocks(2)]
+  expect reasons(traded, rewriting(:ones, [3])) == [Reason.added_one(:tens)]
+  expect reasons(traded, rewriting(:ones, [14])) == [Reason.wrong_count(14)]
+  expect reasons(traded, [Act.hand(:remove(:ones, 7))] + rewriting(:ones, [5]))
+    == [Reason.counted_after_taking]
+  expect reasons(traded, rewriting(:tens, [6, 4]))
+    == [Reason.wrong_count(6), :built_on_stray, :built_on_stray]
+}
+
+test "a trade that's only on paper is early if the sum needs it" {
+  expect reasons(moved(52, 27, []), rewriting(:ones, [12])) == [Reason.early, :early]
+  expect reasons(moved(58, 23, []), rewriting(:ones, [18])) == [Reason.no_trade, :no_trade]
+  expect reasons(moved(403, 168, []), rewriting(:ones, [13]))
+    == [Reason.early, :skipped_zero(:tens)]
+}
+
+test "an answer digit is checked against the blocks" {
+  five: List<Act> = [:pencil(:answer(:ones, 5))]
+  expect reasons(moved(58, 23, [:remove(:ones, 2)]), five) == [Reason.not_taken]
+  expect reasons(moved(58, 23, [:remove(:ones, 4)]), five) == [Reason.took_too_many]
+  expect reasons(moved(59, 23, [:remove(:ones, 3)]), five) == [Reason.wrong_answer(5)]
+  expect reasons(moved(53, 27, []), [:pencil(:answer(:ones, 4))]) == [Reason.upside_down]
+  expect reasons(moved(58, 23, []), [:pencil(:answer(:ones, 15))]) == [Reason.two_digits(15)]
+  expect reasons(moved(52, 27, [:remove(:tens, 2)]), [:pencil(:answer(:tens, 3))])
+    == [Reason.trade_to_come]
+}
+
+test "a right digit isn't called upside down, though 7 − 2 and 12 − 7 are both 5" {
+  expect reasons(moved(52, 27, []), [:pencil(:answer(:ones, 5))]) == [Reason.not_taken]
+}
+
+test "an explanation counts the blocks as they are now" {
+  work = moved(52, 27, [:split(:tens), :remove(:ones, 3)])
+    .after(rewriting(:ones, [14]) + [:pencil(:answer(:ones, 9))])
+  expect strays(work).map(stray => stray.explanation(work)) == [
+    "The paper says 14, but we have 12 ones, counting the tray. Let's count them again.",
+    "We need to take away 7 ones, and so far we've taken 3. Let's take them first, and then count what's left.",
+  ]
+}
+
+test "every mark has either a partner or an explanation" (problem: Problem, whims: List<Whim>) {
+  work = wander(problem, whims)
+  explained =
+    strays(work).filter(stray => not stray.explanation(work).is_blank()).map(stray => stray.mark)
+  for mark in Place.all.flat_map(place => work.paper.marks(place)) {
+    expect explained.has(mark) == pairing.partners(work, mark).is_empty()
+  }
+}
