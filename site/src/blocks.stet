@@ -1,0 +1,43 @@
+// Draws the blocks.
+import ./layout { Spot, column_height, column_width, most_drawn }
+import ./mat { Mat, Move }
+import ./places { Place }
+
+// The blocks that remain in one column.
+pub view Pile(mat: Mat, place: Place, latest: Move?) {
+  live count = mat.remaining.at(place)
+
+  <svg class="pile" viewBox="0 0 {column_width} {column_height}" aria-hidden="true">
+    for index in 0..min(@count, most_drawn) {
+      <LaidBlock
+        place={place}
+        at={layout.spot(place, index)}
+        arrival={layout.arrival(mat, latest, place, index)}
+      />
+    }
+    if @count > most_drawn {
+      <text class="more" x={column_width / 2} y={column_height - 4}>
+        "and {@count - most_drawn} more"
+      </text>
+    }
+  </svg>
+}
+
+view LaidBlock(place: Place, at: Spot, arrival: Spot) {
+  // This is kept from when the block appears, so that a later move doesn't change its flight.
+  var from = arrival
+
+  <g transform="translate({at.x} {at.y})">
+    <g class="block" style.--from-x="{@from.x}px" style.--from-y="{@from.y}px">
+      <Faces place={place}/>
+    </g>
+  </g>
+}
+
+view Faces(place: Place) {
+  live shape = layout.shape(place)
+
+  <path class="outline" d={@shape.outline}/>
+  <path class="shade" d={@shape.shade}/>
+  <path class="grooves" d={@shape.grooves}/>
+}

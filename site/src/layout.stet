@@ -1,0 +1,101 @@
+// The shapes of the blocks, and where they lie in a column of the mat.
+import ./mat { Mat, Move }
+import ./places { Place }
+
+pub const column_width = 180
+pub const column_height = 200
+
+// No sum needs more than 19 blocks in a column. Any past this many are shown as a number.
+pub const most_drawn = 20
+
+// A rod is ten of these long, and a flat is ten rods wide.
+const unit = 7
+const side = 10 * unit
+const depth = 20
+
+// A one is drawn larger than life, so that it can be seen on a phone.
+const one_side = 13
+
+pub data Spot { x: Int, y: Int }
+
+// Blocks lie in fives and tens, so that they can be counted at a glance.
+pub fn spot(place: Place, index: Int) -> Spot {
+  (group, nth) = (index / 10, index % 10)
+  past_five = nth / 5
+  match place {
+    :ones => Spot { x: 28 + nth % 5 * 28, y: 26 + past_five * 28 + group * 92 }
+    :tens => Spot { x: 15 + nth * 15 + past_five * 8, y: 14 + group * 92 }
+    :hundreds => Spot { x: 8 + group * 76 + nth * 2, y: 6 + nth * 12 + past_five * 8 }
+    :thousands => Spot { x: 8 + nth % 2 * 72, y: 4 + nth * 13 }
+  }
+}
+
+// How far from its spot a block starts out, if `move` has just put it there. The ten pieces of a
+// broken block start side by side where that block lay.
+pub fn arrival(mat: Mat, move: Move?, place: Place, index: Int) -> Spot {
+  home = spot(place, index)
+  match move {
+    some(:split(source)) if source.smaller() == place => {
+      whole = spot(source, min(mat.remaining.at(source), most_drawn - 1))
+      piece = piece_offset(place, index - (mat.remaining.at(place) - 10))
+      Spot { x: whole.x + piece.x - column_width - home.x, y: whole.y + piece.y - home.y }
+    }
+    some(:join(_)) => Spot { x: column_width, y: 0 }
+    some(:put_back(_, _)) => Spot { x: 0, y: column_height - home.y }
+    else => Spot { x: 0, y: 0 }
+  }
+}
+
+fn piece_offset(place: Place, nth: Int) -> Spot {
+  match place {
+    :ones => Spot { x: 0, y: nth * unit }
+    :tens => Spot { x: nth * unit, y: 0 }
+    else => Spot { x: depth - nth * depth / 10, y: nth * depth / 10 }
+  }
+}
+
+// `outline` and `grooves` are SVG paths. `shade` is the faces that turn away from the light.
+pub data Shape { width: Int, height: Int, outline: Text, grooves: Text = "", shade: Text = "" }
+
+pub fn shape(place: Place) -> Shape {
+  match place {
+    :ones => rectangle(one_side, one_side)
+    :tens => Shape { ..rectangle(unit, side), grooves: nine_cuts(n => "M0 {n * unit}h{unit}") }
+    :hundreds => Shape {
+      ..rectangle(side, side),
+      grooves: nine_cuts(n => "M0 {n * unit}h{side}M{n * unit} 0v{side}"),
+    }
+    :thousands => cube()
+  }
+}
+
+fn rectangle(width: Int, height: Int) -> Shape {
+  Shape { width, height, outline: "M0 0h{width}v{height}H0z" }
+}
+
+fn cube() -> Shape {
+  slant = depth / 10
+  across = nine_cuts(n => "M0 {depth + n * unit}h{side}l{depth} -{depth}")
+  down = nine_cuts(n => "M{depth + n * unit} 0l-{depth} {depth}v{side}")
+  through = nine_cuts(n => "M{n * slant} {depth - n * slant}h{side}v{side}")
+  Shape {
+    width: side + depth,
+    height: side + depth,
+    outline: "M0 {depth}L{depth} 0h{side}v{side}l-{depth} {depth}H0z",
+    grooves: across + down + through + "M0 {depth}h{side}",
+    shade: "M{side} {depth}l{depth} -{depth}v{side}l-{depth} {depth}z",
+  }
+}
+
+fn nine_cuts(cut: fn(Int) -> Text) -> Text { List.filled_by(9, n => cut(n + 1)).join("") }
+
+test "each block has a spot of its own inside the column" {
+  place = each(Place.ones, :tens, :hundreds, :thousands)
+  spots =
+    List.filled_by(if place == :thousands { 9 } else { most_drawn }, index => spot(place, index))
+  expect Set.of(spots).size == spots.size
+  for at in spots {
+    expect 0 <= at.x <= column_width - shape(place).width
+    expect 0 <= at.y <= column_height - shape(place).height
+  }
+}
