@@ -3,13 +3,14 @@
 @palette { color: #1f6b5a; gray: warm }
 
 :root {
+  --font-size: 1rem;
   --radius: 12px;
   --font-sans: ui-rounded, "SF Pro Rounded", "Nunito", "Segoe UI", "Liberation Sans", system-ui, sans-serif;
   --font-heading: "Iowan Old Style", "Palatino Linotype", Georgia, "Liberation Serif", serif;
   --hint: #ffd23f;
 }
 
-body { background: light-dark(#f6f0e4, #191714) }
+html, body { background: light-dark(#f6f0e4, #191714) }
 
 /* Each place keeps its color wherever it appears. */
 .place-thousands { --block: #f58f7c; --block-edge: #9c3a28 }

@@ -14,6 +14,7 @@ svg { display: block; overflow: visible }
 .more { fill: white; font-size: 15px; font-weight: 700; text-anchor: middle; stroke: #17463c; stroke-width: 4; paint-order: stroke }
 
 @media (prefers-reduced-motion: no-preference) {
+  .spot { transition: translate 0.4s }
   .block { animation: arrive 0.8s cubic-bezier(0.65, 0, 0.25, 1) }
 }
 

@@ -18,25 +18,36 @@ const one_side = 13
 
 pub data Spot { x: Int, y: Int }
 
-// Blocks lie in fives and tens, so that they can be counted at a glance.
-pub fn spot(place: Place, index: Int) -> Spot {
+pub fn drawn(mat: Mat, place: Place) -> Int { min(mat.remaining.at(place), most_drawn) }
+
+// Where one of a column's `count` blocks lies. Ones and tens are in fives, to be counted at a
+// glance.
+pub fn spot(place: Place, index: Int, count: Int) -> Spot {
   (group, nth) = (index / 10, index % 10)
   past_five = nth / 5
   match place {
     :ones => Spot { x: 28 + nth % 5 * 28, y: 26 + past_five * 28 + group * 92 }
     :tens => Spot { x: 15 + nth * 15 + past_five * 8, y: 14 + group * 92 }
-    :hundreds => Spot { x: 8 + group * 76 + nth * 2, y: 6 + nth * 12 + past_five * 8 }
-    :thousands => Spot { x: 8 + nth % 2 * 72, y: 4 + nth * 13 }
+    :hundreds | :thousands => spot_in_pairs(shape(place).width, index, count)
   }
+}
+
+// Large blocks lie two to a row, and the rows overlap as much as they have to.
+fn spot_in_pairs(size: Int, index: Int, count: Int) -> Spot {
+  margin = max((column_width - 2 * size) / 3, 4)
+  later_rows = max((count - 1) / 2, 1)
+  step = min(size + margin, (column_height - size - 2 * margin) / later_rows)
+  Spot { x: margin + index % 2 * (column_width - size - 2 * margin), y: margin + index / 2 * step }
 }
 
 // How far from its spot a block starts out, if `move` has just put it there. The ten pieces of a
 // broken block start side by side where that block lay.
 pub fn arrival(mat: Mat, move: Move?, place: Place, index: Int) -> Spot {
-  home = spot(place, index)
+  home = spot(place, index, drawn(mat, place))
   match move {
     some(:split(source)) if source.smaller() == place => {
-      whole = spot(source, min(mat.remaining.at(source), most_drawn - 1))
+      last = min(drawn(mat, source), most_drawn - 1)
+      whole = spot(source, last, last + 1)
       piece = piece_offset(place, index - (mat.remaining.at(place) - 10))
       Spot { x: whole.x + piece.x - column_width - home.x, y: whole.y + piece.y - home.y }
     }
@@ -91,8 +102,8 @@ fn nine_cuts(cut: fn(Int) -> Text) -> Text { List.filled_by(9, n => cut(n + 1)).
 
 test "each block has a spot of its own inside the column" {
   place = each(Place.ones, :tens, :hundreds, :thousands)
-  spots =
-    List.filled_by(if place == :thousands { 9 } else { most_drawn }, index => spot(place, index))
+  count = each(1..21)
+  spots = List.filled_by(count, index => spot(place, index, count))
   expect Set.of(spots).size == spots.size
   for at in spots {
     expect 0 <= at.x <= column_width - shape(place).width
