@@ -1,6 +1,6 @@
 import site
 import ./mat_view { MatView }
-import ./session
+import ./paper_view { PaperView }
 
 // A school can put the page in any folder of its site.
 const config = site.Config { base: "./" }
@@ -15,6 +15,7 @@ view Page() {
     </header>
     <div class="desk">
       <MatView/>
+      <PaperView/>
     </div>
   </main>
 }

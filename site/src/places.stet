@@ -1,10 +1,10 @@
 // The four places, and a count of blocks for each.
 
-pub table Place | worth: Int | one: Str   | title: Str {
-  ones          | 1          | "one"      | "Ones"
-  tens          | 10         | "ten"      | "Tens"
-  hundreds      | 100        | "hundred"  | "Hundreds"
-  thousands     | 1000       | "thousand" | "Thousands"
+pub table Place | worth: Int | one: Str   | title: Str  | initial: Str {
+  ones          | 1          | "one"      | "Ones"      | "O"
+  tens          | 10         | "ten"      | "Tens"      | "T"
+  hundreds      | 100        | "hundred"  | "Hundreds"  | "H"
+  thousands     | 1000       | "thousand" | "Thousands" | "Th"
 }
 
 // `Place.all` runs from the ones up, as a sum is worked. This is the order in which it's read.

@@ -1,0 +1,172 @@
+// The written column sum.
+import ./hint
+import ./pairing
+import ./paper { Mark, Stroke }
+import ./places { Number, Place }
+import ./session
+import ./tags { StrayTag, Tag }
+
+pub view PaperView() {
+  <section class="paper light" aria-label="The written sum">
+    <h2>{session.work.problem.title()}</h2>
+    <div class="sum">
+      <span class="minus" aria-hidden="true">"−"</span>
+      for place in session.work.problem.columns() {
+        <div
+          class="digits place-{place.name}"
+          id="written-{place.name}"
+          role="group"
+          aria-label="Written {place.name}"
+        >
+          <abbr title={place.title}>{place.initial}</abbr>
+          <TopNumbers place={place}/>
+          <BottomDigit place={place}/>
+          <AnswerDigit place={place}/>
+        </div>
+      }
+    </div>
+    <p class="how">
+      "Tap a top number to cross it out, or again to erase that. The answer goes under the line."
+    </p>
+  </section>
+}
+
+fn draw(stroke: Stroke) { session.perform(:pencil(stroke)) }
+
+// The printed digit and the numbers written above it. The highest is a field while it's blank,
+// being typed or wrong. After that it's a button, like the rest, so that it can be crossed out in
+// turn.
+view TopNumbers(place: Place) {
+  var is_typing = false
+  live column = session.work.paper.column(place)
+  live open_level = level_of_field(place, @is_typing)
+
+  fn finish_typing() {
+    @is_typing = false
+    if @open_level is none { Window.focus("number-{place.name}-{@column.rewrites.size}") }
+  }
+
+  <div class="tops">
+    for level in 0..=(@open_level else @column.rewrites.size) {
+      <TopNumber place={place} level={level}/>
+    }
+    if @open_level is some(level) {
+      <div class="cell" key={level}>
+        <NumberField
+          id="rewrite-{place.name}"
+          aria-label="New number of {place.name}"
+          number={@column.rewrites.get(level)}
+          on.write={
+            @is_typing = true
+            draw(:rewrite(place, level, value))
+          }
+          on.clear={draw(:erase(:rewrite(place, level)))}
+          on.blur={@is_typing = false}
+          on.keydown.enter.prevent={finish_typing()}
+        />
+        <Partners
+          mark={
+            if @column.is_top_crossed { :crossing(place, level) } else { :rewrite(place, level) }
+          }
+        />
+      </div>
+    }
+  </div>
+}
+
+fn level_of_field(place: Place, is_typing: Bool) -> Size? {
+  column = session.work.paper.column(place)
+  level = try Size.of(column.crossings() - 1)
+  is_wrong = hint.mistakes(session.work).has(:rewrite(place, level))
+  if column.is_top_crossed or is_typing or is_wrong { level } else { none }
+}
+
+view TopNumber(place: Place, level: Size) {
+  live number = pairing.number_at(session.work, place, level)
+  live is_crossed = level < session.work.paper.column(place).crossings()
+
+  fn toggle() {
+    if @is_crossed { return draw(:erase(:crossing(place, level))) }
+    draw(:cross_out(place))
+    Window.focus("rewrite-{place.name}")
+  }
+
+  <div class="cell">
+    <button
+      class="plain figure"
+      class.penciled={level > 0}
+      class.crossed={@is_crossed}
+      id="number-{place.name}-{level}"
+      aria-label="Cross out {place.amount(@number)}"
+      aria-pressed={@is_crossed}
+      on.click={toggle()}
+    >
+      "{@number}"
+    </button>
+    if level > 0 { <Partners mark={:rewrite(place, level - 1)}/> }
+  </div>
+}
+
+// Parents who learned to "borrow and pay back" reach for this digit, so it takes their little 1.
+view BottomDigit(place: Place) {
+  live problem = session.work.problem
+  live is_paid_back = session.work.paper.column(place).is_paid_back
+
+  <div class="cell bottom">
+    if place.worth <= @problem.away {
+      <button
+        class="plain figure"
+        aria-label="{place.amount(@problem.bottom_digit(place))} to take away: add a little 1"
+        aria-pressed={@is_paid_back}
+        on.click={draw(if @is_paid_back { :erase(:payback(place)) } else { :pay_back(place) })}
+      >
+        "{@problem.bottom_digit(place)}"
+        if @is_paid_back { <sub class="penciled">"1"</sub> }
+      </button>
+      <Partners mark={:payback(place)}/>
+    }
+  </div>
+}
+
+view AnswerDigit(place: Place) {
+  <div class="cell answer">
+    <NumberField
+      aria-label="Answer: {place.name}"
+      number={session.work.paper.column(place).answer}
+      on.write={draw(:answer(place, value))}
+      on.clear={draw(:erase(:answer(place)))}
+    />
+    <Partners mark={:answer(place)}/>
+  </div>
+}
+
+// Anything but a number that the mat could hold is ignored.
+view NumberField(number: Number?, on.write: Number, on.clear, ...input) {
+  live text: Text = if number is some(written) { "{written}" } else { "" }
+
+  fn read(typed: Str) {
+    if typed.is_blank() { return on.clear() }
+    if typed.trim().parse_digits(10) is some(parsed) and Number.of(parsed) is some(written) {
+      on.write(written)
+    }
+  }
+
+  <input
+    class="penciled"
+    inputmode="numeric"
+    autocomplete="off"
+    value={@text}
+    on.input={read(value)}
+    ...
+  />
+}
+
+view Partners(mark: Mark) {
+  live steps = pairing.partners(session.work, mark)
+
+  if not session.work.paper.marks(mark.column()).has(mark) { return }
+  <span class="tags">
+    for step in @steps key step { <Tag step={step}/> }
+    if @steps.is_empty() { <StrayTag/> }
+  </span>
+}
