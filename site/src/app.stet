@@ -1,6 +1,7 @@
 import site
 import ./mat_view { MatView }
 import ./paper_view { PaperView }
+import ./partners_view { PartnerList, StrayList }
 
 // A school can put the page in any folder of its site.
 const config = site.Config { base: "./" }
@@ -16,6 +17,8 @@ view Page() {
     <div class="desk">
       <MatView/>
       <PaperView/>
+      <StrayList/>
+      <PartnerList/>
     </div>
   </main>
 }

@@ -22,10 +22,9 @@ spec fn written_answer(work: Work) -> Int {
   Place.all.sum(place => (work.paper.column(place).answer else 0) * place.worth)
 }
 
-// A zero at the front of the answer may be left out.
 fn is_complete(work: Work, place: Place) -> Bool {
   if work.paper.column(place).answer is not none { return pairing.is_answered(work, place) }
-  place != :ones and work.problem.answer() < place.worth
+  work.problem.is_leading_zero(place)
 }
 
 // Mends mistakes first, then lets the paper catch up with the blocks, and only then moves on.

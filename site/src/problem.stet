@@ -44,5 +44,10 @@ pub fn Problem.bottom_digit(self, place: Place) -> Int { digits(@away).at(place)
 
 pub fn Problem.answer_digit(self, place: Place) -> Int { digits(@answer()).at(place) }
 
+// A zero at the front of the answer may be left out.
+pub fn Problem.is_leading_zero(self, place: Place) -> Bool {
+  place != :ones and @answer() < place.worth
+}
+
 // The columns of the written sum, from left to right.
 pub fn Problem.columns(self) -> List<Place> { left_to_right.filter(place => place.worth <= @start) }

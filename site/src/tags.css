@@ -13,5 +13,6 @@
 .trade-1 { background: #c22f78 }
 .trade-2 { background: #0b7489 }
 .trade-3 { background: #4353c7 }
+.waiting { background: #77705f }
 .taking { background: #247a3d }
 .stray { background: #c2500a }

@@ -4,12 +4,11 @@ import ./story
 
 const hues = 4
 
-pub view Tag(step: Step) {
+pub view Tag(step: Step, is_waiting: Bool = false) {
   match step {
-    :trade(index) => <span class="tag trade-{index % hues}">{story.label(step)}</span>
-    :taking(_) => <span class="tag taking" role="img" aria-label="Matches the blocks">
-      {story.label(step)}
-    </span>
+    :trade(index) => <span class="tag trade-{index % hues}">{story.letter(index)}</span>
+    :taking(_) if is_waiting => <span class="tag waiting" aria-hidden="true">"−"</span>
+    :taking(_) => <span class="tag taking" role="img" aria-label="Matches the blocks">"✓"</span>
   }
 }
 

@@ -1,0 +1,61 @@
+// The two lists under the desk: marks with a partner, and marks without one.
+import icons { Icon }
+import ./reasons
+import ./session
+import ./story
+import ./tags { StrayTag, Tag }
+
+pub view PartnerList() {
+  live entries = story.entries(session.work)
+
+  <section class="partners">
+    <h2>"Moves and their marks"</h2>
+    if @entries.is_empty() {
+      <p class="muted">
+        "Each move that you make on the mat is listed here, beside the marks that go with it."
+      </p>
+    }
+    <ol>
+      for entry in @entries {
+        <li>
+          <Tag step={entry.step} is_waiting={entry.marks.is_empty()}/>
+          <b>{entry.action}</b>
+          <div>
+            for line in entry.marks { <p class="written">{line}</p> }
+            if entry.remark is some(remark) { <p class="remark muted">{remark}</p> }
+          </div>
+        </li>
+      }
+    </ol>
+  </section>
+}
+
+pub view StrayList() {
+  live strays = reasons.strays(session.work)
+
+  <section class="strays" tabindex="-1">
+    <h2>"Marks with no partner"</h2>
+    if @strays.is_empty() {
+      <p class="muted">
+        "None. If a mark doesn't match the blocks, you'll find words for your child here."
+      </p>
+    }
+    <ul aria-live="polite">
+      for stray in @strays {
+        name = "{stray.mark.column().title}: {story.mark_in_words(session.work, stray.mark)}"
+        <li>
+          <StrayTag/>
+          <b>{name}</b>
+          <button
+            class="small ghost"
+            aria-label="Erase {name}"
+            on.click={session.perform(:pencil(:erase(stray.mark)))}
+          >
+            <Icon name={icons.eraser}/>"Erase"
+          </button>
+          <q>{stray.explanation(session.work)}</q>
+        </li>
+      }
+    </ul>
+  </section>
+}
