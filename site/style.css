@@ -17,3 +17,6 @@ html, body { background: light-dark(#f6f0e4, #191714) }
 .place-hundreds { --block: #86c1f5; --block-edge: #235f9a }
 .place-tens { --block: #a8e07f; --block-edge: #3c7020 }
 .place-ones { --block: #ffd766; --block-edge: #8a6200 }
+
+/* The control that the hint is about. It has to win over each control's own shadow. */
+.hinted { box-shadow: inset 0 0 0 3px var(--hint), 0 0 12px 2px var(--hint) !important }

@@ -1,4 +1,5 @@
 import site
+import ./coach_view { CoachView }
 import ./mat_view { MatView }
 import ./paper_view { PaperView }
 import ./partners_view { PartnerList, StrayList }
@@ -14,6 +15,7 @@ view Page() {
         <p>"The way your child does it at school, one trade at a time."</p>
       </hgroup>
     </header>
+    <CoachView/>
     <div class="desk">
       <MatView/>
       <PaperView/>

@@ -5,6 +5,7 @@ import ./mat { Move }
 import ./places { Place, left_to_right }
 import ./layout { most_drawn }
 import ./session
+import ./work { Act }
 
 pub view MatView() {
   live mat = session.work.mat
@@ -68,6 +69,7 @@ view MoveButton(move: Move, label: Str, icon: icons.Drawing, word: Str) {
   if move is :split(:ones) | :join(:thousands) { return }
   <button
     class="plain move"
+    class.hinted={is_hinted(move)}
     aria-label={label}
     title={label}
     disabled={not session.work.mat.allows(move)}
@@ -77,6 +79,15 @@ view MoveButton(move: Move, label: Str, icon: icons.Drawing, word: Str) {
   </button>
 }
 
+// A hint may be for a handful of blocks, where a button moves one.
+fn is_hinted(move: Move) -> Bool {
+  match session.hinted {
+    some(:hand(:remove(place, _))) => move == :remove(place, 1)
+    some(:hand(:put_back(place, _))) => move == :put_back(place, 1)
+    else => session.hinted == Act.hand(move)
+  }
+}
+
 // The tray has a slot for each block that the sum takes from this column.
 view Tray(place: Place) {
   live removed = session.work.mat.removed.at(place)
@@ -84,6 +95,7 @@ view Tray(place: Place) {
 
   <button
     class="plain tray"
+    class.hinted={is_hinted(:put_back(place, 1))}
     id="tray-{place.name}"
     aria-label="Put back 1 {place.one}"
     aria-describedby="taken-{place.name}"

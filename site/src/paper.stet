@@ -52,6 +52,17 @@ pub fn Paper.apply(edit self, stroke: Stroke) {
   }
 }
 
+// The mark that a stroke would make, change or erase.
+pub fn Paper.target(self, stroke: Stroke) -> Mark {
+  match stroke {
+    :cross_out(place) => :crossing(place, @column(place).rewrites.size)
+    :rewrite(place, level, _) => :rewrite(place, level)
+    :pay_back(place) => :payback(place)
+    :answer(place, _) => :answer(place)
+    :erase(mark) => mark
+  }
+}
+
 fn Column.rewrite(edit self, level: Size, number: Number) {
   if level >= @crossings() { return }
   @cut_back(level, is_crossed: false)

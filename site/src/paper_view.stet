@@ -33,6 +33,10 @@ pub view PaperView() {
 
 fn draw(stroke: Stroke) { session.perform(:pencil(stroke)) }
 
+fn is_hinted(mark: Mark) -> Bool {
+  session.hinted is some(:pencil(stroke)) and session.work.paper.target(stroke) == mark
+}
+
 // The printed digit and the numbers written above it. The highest is a field while it's blank,
 // being typed or wrong. After that it's a button, like the rest, so that it can be crossed out in
 // turn.
@@ -54,6 +58,7 @@ view TopNumbers(place: Place) {
       <div class="cell" key={level}>
         <NumberField
           id="rewrite-{place.name}"
+          class.hinted={is_hinted(:rewrite(place, level))}
           aria-label="New number of {place.name}"
           number={@column.rewrites.get(level)}
           on.write={
@@ -96,6 +101,7 @@ view TopNumber(place: Place, level: Size) {
       class="plain figure"
       class.penciled={level > 0}
       class.crossed={@is_crossed}
+      class.hinted={is_hinted(:crossing(place, level))}
       id="number-{place.name}-{level}"
       aria-label="Cross out {place.amount(@number)}"
       aria-pressed={@is_crossed}
@@ -117,6 +123,7 @@ view BottomDigit(place: Place) {
       <button
         class="plain figure"
         aria-label="{place.amount(@problem.bottom_digit(place))} to take away: add a little 1"
+        class.hinted={is_hinted(:payback(place))}
         aria-pressed={@is_paid_back}
         on.click={draw(if @is_paid_back { :erase(:payback(place)) } else { :pay_back(place) })}
       >
@@ -131,6 +138,7 @@ view BottomDigit(place: Place) {
 view AnswerDigit(place: Place) {
   <div class="cell answer">
     <NumberField
+      class.hinted={is_hinted(:answer(place))}
       aria-label="Answer: {place.name}"
       number={session.work.paper.column(place).answer}
       on.write={draw(:answer(place, value))}

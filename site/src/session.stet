@@ -1,4 +1,5 @@
 // The sum that's on the page.
+import ./hint
 import ./problem { Problem }
 import ./work { Act, Work }
 
@@ -6,6 +7,18 @@ pub var work = Work(Problem { start: 342, away: 127 })
 
 // What has just been done, for the page to animate and talk about.
 pub var latest: Act? = none
+
+pub var wants_hints = false
+
+// The hint is worked out afresh after every change, so it can't be left over from an earlier mat.
+pub live hinted: Act? = if @wants_hints { hint.next_act(@work) } else { none }
+pub live is_done = hint.is_done(@work)
+
+pub fn toggle_hints() { @wants_hints = not @wants_hints }
+
+pub fn follow_hint() {
+  if @hinted is some(act) { perform(act) }
+}
 
 pub fn perform(act: Act) {
   before = copy @work

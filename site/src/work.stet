@@ -23,6 +23,8 @@ pub fn Work.new(problem: Problem) -> Work {
   Work { problem, mat: Mat(problem.start), paper: Paper(), moves: [] }
 }
 
+pub fn Work.is_fresh(self) -> Bool { self == Work(@problem) }
+
 pub fn Work.apply(edit self, act: Act) {
   claim @problem == old @problem
   claim match act {

@@ -1,0 +1,53 @@
+.coach {
+  display: flex;
+  gap: 0.5rem 1rem;
+  align-items: center;
+  justify-content: space-between;
+  /* There's room for the longest speech, so that the mat doesn't move under a finger. */
+  min-height: 5.6rem;
+  padding: 0.4rem 1.25rem;
+  background: var(--card);
+  border-radius: 16px;
+  box-shadow: 0 0 0 1px var(--border);
+  outline: none;
+  transition: background-color 0.3s;
+}
+
+.hinting { background: light-dark(#fff4c7, #39300f); box-shadow: 0 0 0 2px var(--hint) }
+.done { background: light-dark(#dff5df, #14361f); box-shadow: 0 0 0 2px #3c9a58 }
+
+p { margin: 0; line-height: 1.4 }
+.lead { font-size: 1.15rem; font-weight: 700 }
+.done .lead { font: 700 1.6rem / 1.3 var(--font-heading) }
+.say { margin-top: 0.15rem }
+
+.cue {
+  margin-right: 0.2rem;
+  color: var(--primary-text);
+  font-size: 0.78em;
+  font-weight: 700;
+  letter-spacing: 0.08em;
+  text-transform: uppercase;
+}
+
+.buttons { display: flex; flex: none; gap: 0.4rem }
+
+@media (max-width: 1000px) {
+  .lead { font-size: 1rem }
+  .say { font-size: 0.9rem }
+}
+
+@media (max-width: 860px) and (min-height: 600px) {
+  .coach { position: sticky; top: 0.25rem; z-index: 2 }
+}
+
+@media (max-width: 600px) {
+  .coach { gap: 0.5rem; min-height: 7.75rem; padding-inline: 0.7rem }
+  p { line-height: 1.25 }
+  .lead { font-size: 0.92rem }
+  .done .lead { font-size: 1.15rem }
+  .say { font-size: 0.85rem }
+  .buttons { flex-direction: column }
+  .buttons button { padding-inline: 0.6rem; font-size: 0.85rem }
+  .buttons :global(svg) { display: none }
+}

@@ -1,0 +1,36 @@
+// The strip above the desk that talks to the parent.
+import icons { Icon }
+import ./coach
+import ./session
+
+pub view CoachView() {
+  live speech = if session.hinted is some(act) {
+    coach.advice(session.work, act)
+  } else {
+    coach.commentary(session.work, session.latest)
+  }
+
+  <section
+    class="coach"
+    class.hinting={session.hinted is not none}
+    class.done={session.is_done}
+    aria-label="Coach"
+    tabindex="-1"
+  >
+    <div role="status">
+      <p class="lead">{@speech.lead}</p>
+      <p class="say"><span class="cue">"Say"</span>" "<q>{@speech.say}</q></p>
+    </div>
+    <div class="buttons">
+      if not session.is_done {
+        if session.wants_hints {
+          <button class="primary" on.click={session.follow_hint()}>"Show me"</button>
+        }
+        <button class.primary={not session.wants_hints} on.click={session.toggle_hints()}>
+          <Icon name={icons.lightbulb}/>
+          if session.wants_hints { "Hide hints" } else { "Hint" }
+        </button>
+      }
+    </div>
+  </section>
+}

@@ -1,0 +1,50 @@
+import test_tabs { css, open_tab }
+
+with test_tabs
+
+test "a parent works the whole sum by hand" {
+  tab = open_tab("/")
+  tab.click("Break 1 ten")
+  expect tab.texts(css(".say q"))
+    == ["1 ten is the same as 10 ones. We only swapped, so the mat is still worth 342."]
+  for (button, times) in [("Take 1 one", 7), ("Take 1 ten", 2), ("Take 1 hundred", 1)] {
+    for _ in 0..times { tab.click(button) }
+  }
+
+  for (place, digit) in [("ones", "5"), ("tens", "1"), ("hundreds", "2")] {
+    tab.type("Answer: {place}", digit)
+  }
+
+  expect tab.has_text(css(".lead"), "Show your trading on paper")
+  tab.click("Cross out 4 tens")
+  tab.type("New number of tens", "3")
+  tab.click("Cross out 2 ones")
+  tab.type("New number of ones", "11")
+  expect tab.texts(css(".lead")) == ["1 mark has no partner yet. See why under the paper."]
+  tab.type("New number of ones", "12")
+  expect tab.texts(css(".lead")) == ["342 − 127 = 215, and every mark has a partner!"]
+}
+
+test "a hint starts from the mat as it was left, and points at the control to use" {
+  tab = open_tab("/")
+  tab.click("Take 1 one")
+  tab.click("Hint")
+  expect tab.texts(css(".say q"))
+    == ["We still need to take 6 ones, but we have 1. Where can we get more?"]
+  for (lead, control) in [
+    ("Break 1 ten into 10 ones.", "Break 1 ten"),
+    ("Cross out the 4 in the tens.", "Cross out 4 tens"),
+    ("Write 3 above the tens.", "New number of tens"),
+    ("Cross out the 2 in the ones.", "Cross out 2 ones"),
+    ("Write 12 above the ones.", "New number of ones"),
+    ("Take away 6 ones.", "Take 1 one"),
+    ("Write 5 under the line, in the ones.", "Answer: ones"),
+  ] {
+    expect tab.texts(css(".lead")) == [lead]
+    expect tab.attribute(css(".hinted"), "aria-label") == control
+    tab.click("Show me")
+  }
+
+  tab.click("Hide hints")
+  expect tab.count(css(".hinted")) == 0
+}
