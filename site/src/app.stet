@@ -1,19 +1,26 @@
 import site
+import widgets/shortcuts
 import ./coach_view { CoachView }
 import ./mat_view { MatView }
 import ./paper_view { PaperView }
 import ./partners_view { PartnerList, StrayList }
+import ./toolbar { Toolbar }
+import ./session
 
 // A school can put the page in any folder of its site.
 const config = site.Config { base: "./" }
 
 view Page() {
-  <main>
+  var listener = shortcuts.Listener()
+  live commands = [shortcuts.Command { id: "undo", label: "Undo", keys: "mod+z" }]
+
+  <main on.keydown={if @listener.press(event, @commands) is not none { session.step_back() }}>
     <header>
       <hgroup>
         <h1>"Subtraction with place blocks"</h1>
         <p>"The way your child does it at school, one trade at a time."</p>
       </hgroup>
+      <Toolbar/>
     </header>
     <CoachView/>
     <div class="desk">

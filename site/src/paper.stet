@@ -23,6 +23,8 @@ pub type Stroke =
   | answer(place: Place, number: Number)
   | erase(mark: Mark)
 
+pub fn Stroke.is_number(self) -> Bool { self is :rewrite(_, _, _) | :answer(_, _) }
+
 pub data Column {
   rewrites: List<Number> = [],
   is_top_crossed: Bool = false,

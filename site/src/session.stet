@@ -1,9 +1,11 @@
 // The sum that's on the page.
+import extra/undo
 import ./hint
 import ./problem { Problem }
 import ./work { Act, Work }
 
 pub var work = Work(Problem { start: 342, away: 127 })
+pub var history = undo.History<Work>.new()
 
 // What has just been done, for the page to animate and talk about.
 pub var latest: Act? = none
@@ -23,5 +25,26 @@ pub fn follow_hint() {
 pub fn perform(act: Act) {
   before = copy @work
   @work.apply(act)
-  if @work != before { @latest = act }
+  if @work == before { return }
+  if not is_retyping(act) { @history.record(before) }
+  @latest = act
+}
+
+// The keystrokes of one number are undone together.
+fn is_retyping(act: Act) -> Bool {
+  (some(:pencil(earlier)), :pencil(stroke)) = (@latest, act) else return false
+  earlier.is_number()
+    and stroke.is_number()
+    and @work.paper.target(earlier) == @work.paper.target(stroke)
+}
+
+pub fn step_back() {
+  @history.undo(edit @work)
+  @latest = none
+}
+
+pub fn start_over() {
+  @history.record(@work)
+  @work = Work(@work.problem)
+  @latest = none
 }

@@ -1,0 +1,24 @@
+// The buttons at the top of the page.
+import icons { Icon }
+import ./session
+
+pub view Toolbar() {
+  <div class="toolbar">
+    <Tool
+      icon={icons.undo_2}
+      label="Undo"
+      disabled={not session.history.can_undo()}
+      on.click={session.step_back()}
+    />
+    <Tool
+      icon={icons.rotate_ccw}
+      label="Start over"
+      disabled={session.work.is_fresh()}
+      on.click={session.start_over()}
+    />
+  </div>
+}
+
+view Tool(icon: icons.Drawing, label: Str, ...button) {
+  <button class="ghost" ...><Icon name={icon}/>{label}</button>
+}

@@ -1,0 +1,29 @@
+import test_tabs { css, open_tab }
+
+with test_tabs
+
+test "Undo takes back a move, and a whole typed number" {
+  tab = open_tab("/")
+  tab.click(css("#pile-thousands"))
+  expect tab.is_disabled("Undo")
+  tab.click("Break 1 ten")
+  tab.click("Cross out 2 ones")
+  tab.type("New number of ones", "1")
+  tab.type("New number of ones", "12")
+  tab.click("Undo")
+  expect tab.value("New number of ones") == ""
+  tab.press("ctrl+z")
+  expect tab.count(css(".crossed")) == 0 and tab.count(css("#pile-ones .block")) == 12
+  tab.click("Undo")
+  expect tab.count(css("#pile-ones .block")) == 2 and tab.is_disabled("Undo")
+}
+
+test "starting over clears the mat and the paper, and can be undone" {
+  tab = open_tab("/")
+  tab.click("Take 1 hundred")
+  tab.type("Answer: hundreds", "2")
+  tab.click("Start over")
+  expect tab.value("Answer: hundreds") == "" and tab.count(css("#pile-hundreds .block")) == 3
+  tab.click("Undo")
+  expect tab.value("Answer: hundreds") == "2" and tab.count(css("#pile-hundreds .block")) == 2
+}
