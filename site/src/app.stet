@@ -1,11 +1,12 @@
 import site
 import widgets/shortcuts
+import widgets/toasts
 import ./coach_view { CoachView }
 import ./mat_view { MatView }
 import ./paper_view { PaperView }
 import ./partners_view { PartnerList, StrayList }
-import ./toolbar { Toolbar }
 import ./session
+import ./toolbar { Toolbar }
 
 // A school can put the page in any folder of its site.
 const config = site.Config { base: "./" }
@@ -22,12 +23,18 @@ view Page() {
       </hgroup>
       <Toolbar/>
     </header>
+    if session.is_link_damaged {
+      <p class="alert warning">
+        "That link doesn't have a sum that the mat can show, so here's another."
+      </p>
+    }
     <CoachView/>
-    <div class="desk">
+    <div class="desk" key={session.work.problem.slug()}>
       <MatView/>
       <PaperView/>
       <StrayList/>
       <PartnerList/>
     </div>
+    <toasts.ToastList/>
   </main>
 }

@@ -1,6 +1,7 @@
 // The strip above the desk that talks to the parent.
 import icons { Icon }
 import ./coach
+import ./lessons
 import ./session
 
 pub view CoachView() {
@@ -22,15 +23,28 @@ pub view CoachView() {
       <p class="say"><span class="cue">"Say"</span>" "<q>{@speech.say}</q></p>
     </div>
     <div class="buttons">
-      if not session.is_done {
-        if session.wants_hints {
-          <button class="primary" on.click={session.follow_hint()}>"Show me"</button>
-        }
-        <button class.primary={not session.wants_hints} on.click={session.toggle_hints()}>
-          <Icon name={icons.lightbulb}/>
-          if session.wants_hints { "Hide hints" } else { "Hint" }
-        </button>
-      }
+      if session.is_done { <OnwardButtons/> } else { <HintButtons/> }
     </div>
   </section>
+}
+
+view HintButtons() {
+  if session.wants_hints {
+    <button class="primary" on.click={session.follow_hint()}>"Show me"</button>
+  }
+  <button class.primary={not session.wants_hints} on.click={session.toggle_hints()}>
+    <Icon name={icons.lightbulb}/>
+    if session.wants_hints { "Hide hints" } else { "Hint" }
+  </button>
+}
+
+view OnwardButtons() {
+  live problem = session.work.problem
+
+  <button on.click={session.go_to(lessons.similar(@problem, Random.below(1_000_000)))}>
+    "Another like it"
+  </button>
+  if lessons.lesson_of(@problem).next() is some(next) {
+    <button class="primary" on.click={session.go_to(next.example())}>"Try a harder one"</button>
+  }
 }

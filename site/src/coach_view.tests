@@ -3,7 +3,7 @@ import test_tabs { css, open_tab }
 with test_tabs
 
 test "a parent works the whole sum by hand" {
-  tab = open_tab("/")
+  tab = open_tab("/?sum=342-127")
   tab.click("Break 1 ten")
   expect tab.texts(css(".say q"))
     == ["1 ten is the same as 10 ones. We only swapped, so the mat is still worth 342."]
@@ -26,7 +26,7 @@ test "a parent works the whole sum by hand" {
 }
 
 test "a hint starts from the mat as it was left, and points at the control to use" {
-  tab = open_tab("/")
+  tab = open_tab("/?sum=342-127")
   tab.click("Take 1 one")
   tab.click("Hint")
   expect tab.texts(css(".say q"))

@@ -3,7 +3,7 @@ import test_tabs { css, open_tab }
 with test_tabs
 
 test "the mat starts with the top number, and the tray has room for the bottom one" {
-  tab = open_tab("/")
+  tab = open_tab("/?sum=342-127")
   expect tab.texts(css(".tally b")) == ["0 thousands", "3 hundreds", "4 tens", "2 ones"]
   expect left_to_right.map(place => tab.count(css("#pile-{place.name} .block"))) == [0, 3, 4, 2]
   expect left_to_right.map(place => tab.count(css("#tray-{place.name} .slot"))) == [0, 1, 2, 7]
@@ -11,7 +11,7 @@ test "the mat starts with the top number, and the tray has room for the bottom o
 }
 
 test "a trade changes the blocks but not the total" {
-  tab = open_tab("/")
+  tab = open_tab("/?sum=342-127")
   tab.click("Break 1 ten")
   expect left_to_right.map(place => tab.count(css("#pile-{place.name} .block"))) == [0, 3, 3, 12]
   expect tab.texts(css(".tally small")) == ["worth 0", "worth 300", "worth 30", "worth 12"]
@@ -21,7 +21,7 @@ test "a trade changes the blocks but not the total" {
 }
 
 test "blocks go to the tray, and come back if too many were taken" {
-  tab = open_tab("/")
+  tab = open_tab("/?sum=342-127")
   for _ in 0..3 { tab.click("Take 1 ten") }
   tab.click(css("#pile-ones"))
   expect tab.texts(css(".taken"))
@@ -33,7 +33,7 @@ test "blocks go to the tray, and come back if too many were taken" {
 }
 
 test "blocks that don't fit in a column are still counted" {
-  tab = open_tab("/")
+  tab = open_tab("/?sum=342-127")
   for _ in 0..3 { tab.click("Break 1 ten") }
   expect tab.count(css("#pile-ones .block")) == 20
   expect tab.texts(css(".more")) == ["and 12 more"]

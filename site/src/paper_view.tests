@@ -3,13 +3,13 @@ import test_tabs { css, open_tab }
 with test_tabs
 
 test "the paper sets the sum out in columns" {
-  tab = open_tab("/")
+  tab = open_tab("/?sum=342-127")
   expect tab.texts(css(".tops .figure")) == ["3", "4", "2"]
   expect tab.texts(css(".bottom .figure")) == ["1", "2", "7"]
 }
 
 test "a rewrite gets its trade's letter, whichever comes first" {
-  tab = open_tab("/")
+  tab = open_tab("/?sum=342-127")
   tab.click("Cross out 4 tens")
   expect tab.is_focused("New number of tens")
   tab.type("New number of tens", "3")
@@ -23,7 +23,7 @@ test "a rewrite gets its trade's letter, whichever comes first" {
 }
 
 test "a wrong number stays open to be corrected, and a right one can be crossed out" {
-  tab = open_tab("/")
+  tab = open_tab("/?sum=342-127")
   tab.click("Break 1 ten")
   tab.click("Cross out 2 ones")
   tab.type("New number of ones", "10")
@@ -36,7 +36,7 @@ test "a wrong number stays open to be corrected, and a right one can be crossed 
 }
 
 test "a field stays open when the first digit of a number happens to have a partner" {
-  tab = open_tab("/")
+  tab = open_tab("/?sum=342-127")
   tab.click("Break 1 hundred")
   for _ in 0..3 { tab.click("Break 1 ten") }
   for (before, after) in [("4", "3"), ("3", "2"), ("2", "1")] {
@@ -51,7 +51,7 @@ test "a field stays open when the first digit of a number happens to have a part
 }
 
 test "a second tap erases a crossing and what's above it" {
-  tab = open_tab("/")
+  tab = open_tab("/?sum=342-127")
   tab.click("Cross out 4 tens")
   tab.type("New number of tens", "3")
   tab.click("Cross out 4 tens")
@@ -60,7 +60,7 @@ test "a second tap erases a crossing and what's above it" {
 }
 
 test "an answer digit is ticked once the blocks agree, and letters aren't written" {
-  tab = open_tab("/")
+  tab = open_tab("/?sum=342-127")
   tab.type("Answer: hundreds", "2")
   expect tab.texts(css("#written-hundreds .tag")) == ["?"]
   tab.click("Take 1 hundred")

@@ -3,7 +3,7 @@ import test_tabs { css, open_tab }
 with test_tabs
 
 test "each move is listed with its marks, and with those that it lacks" {
-  tab = open_tab("/")
+  tab = open_tab("/?sum=342-127")
   tab.click("Take 1 hundred")
   tab.click("Break 1 ten")
   expect tab.texts(css(".partners b")) == ["Took away 1 hundred", "Broke 1 ten into 10 ones"]
@@ -20,7 +20,7 @@ test "each move is listed with its marks, and with those that it lacks" {
 }
 
 test "the marks of another method are explained, and can be erased" {
-  tab = open_tab("/")
+  tab = open_tab("/?sum=342-127")
   tab.click("Break 1 ten")
   tab.click("Cross out 2 ones")
   tab.type("New number of ones", "10")

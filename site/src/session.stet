@@ -1,10 +1,18 @@
 // The sum that's on the page.
+import browser
+import router
 import extra/undo
 import ./hint
+import ./lessons { Lesson }
 import ./problem { Problem }
 import ./work { Act, Work }
 
-pub var work = Work(Problem { start: 342, away: 127 })
+// The address says which sum it is, so that a teacher can link to one.
+live linked = Problem.from_slug(router.query("sum") else "")
+live problem = @linked else Lesson.one_trade.example()
+pub live is_link_damaged = router.query("sum") is not none and @linked is none
+
+pub var work = Work(@problem)
 pub var history = undo.History<Work>.new()
 
 // What has just been done, for the page to animate and talk about.
@@ -15,6 +23,21 @@ pub var wants_hints = false
 // The hint is worked out afresh after every change, so it can't be left over from an earlier mat.
 pub live hinted: Act? = if @wants_hints { hint.next_act(@work) } else { none }
 pub live is_done = hint.is_done(@work)
+
+task follow_address {
+  restart on @problem
+
+  @work = Work(@problem)
+  @history.clear()
+  @latest = none
+  @wants_hints = false
+}
+
+pub fn go_to(next: Problem) { router.push("?sum={next.slug()}") }
+
+pub fn link() -> Text {
+  "{window.location.origin}{window.location.pathname}?sum={@problem.slug()}"
+}
 
 pub fn toggle_hints() { @wants_hints = not @wants_hints }
 

@@ -1,8 +1,11 @@
 // The buttons at the top of the page.
 import icons { Icon }
+import ./chooser { Chooser }
 import ./session
 
 pub view Toolbar() {
+  var is_choosing = false
+
   <div class="toolbar">
     <Tool
       icon={icons.undo_2}
@@ -16,7 +19,9 @@ pub view Toolbar() {
       disabled={session.work.is_fresh()}
       on.click={session.start_over()}
     />
+    <Tool icon={icons.layout_grid} label="New sum" on.click={@is_choosing = true}/>
   </div>
+  if @is_choosing { <Chooser on.close={@is_choosing = false}/> }
 }
 
 view Tool(icon: icons.Drawing, label: Str, ...button) {

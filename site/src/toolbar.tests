@@ -3,7 +3,7 @@ import test_tabs { css, open_tab }
 with test_tabs
 
 test "Undo takes back a move, and a whole typed number" {
-  tab = open_tab("/")
+  tab = open_tab("/?sum=342-127")
   tab.click(css("#pile-thousands"))
   expect tab.is_disabled("Undo")
   tab.click("Break 1 ten")
@@ -19,7 +19,7 @@ test "Undo takes back a move, and a whole typed number" {
 }
 
 test "starting over clears the mat and the paper, and can be undone" {
-  tab = open_tab("/")
+  tab = open_tab("/?sum=342-127")
   tab.click("Take 1 hundred")
   tab.type("Answer: hundreds", "2")
   tab.click("Start over")

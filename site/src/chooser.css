@@ -1,0 +1,46 @@
+.chooser { width: min(46rem, 100vw - 1rem); max-width: none }
+
+header { display: flex; align-items: center; justify-content: space-between }
+h2, h3, p { margin: 0 }
+h2 { font-size: 1.5rem }
+h3 { font-size: 1.15rem }
+
+.lessons { display: grid; grid-template-columns: repeat(3, minmax(0, 1fr)); gap: 0.6rem }
+
+.lesson {
+  display: grid;
+  gap: 0.1rem;
+  place-content: start;
+  padding: 0.75rem;
+  border: 1px solid var(--border);
+  border-radius: 12px;
+  text-align: start;
+  white-space: normal;
+}
+
+.lesson:hover { background: var(--muted); border-color: var(--primary) }
+.lesson span { color: var(--primary-text); font-weight: 600 }
+.lesson b { font-size: 1.35rem }
+.lesson small { color: var(--muted-foreground) }
+
+form { display: grid; gap: 0.5rem; max-width: none }
+.fields { display: grid; grid-template-columns: minmax(0, 1fr) minmax(0, 1fr) auto; gap: 0.6rem; align-items: end }
+input { width: 100%; min-width: 0 }
+
+.sharing {
+  display: flex;
+  gap: 1rem;
+  align-items: center;
+  justify-content: space-between;
+  padding-top: 1rem;
+  border-top: 1px solid var(--border);
+  font-size: 0.9rem;
+}
+
+.sharing button { flex: none }
+
+@media (max-width: 600px) {
+  .lessons { grid-template-columns: repeat(2, minmax(0, 1fr)) }
+  .lesson { padding: 0.5rem; font-size: 0.9rem }
+  .lesson b { font-size: 1.1rem }
+}

@@ -1,0 +1,85 @@
+// The dialog for choosing a sum, and for sending one to someone else.
+import icons { Icon }
+import widgets/dialog
+import widgets/toasts
+import ./lessons { Lesson }
+import ./problem { Problem, Refusal }
+import ./session
+
+pub view Chooser(on.close) {
+  fn choose(problem: Problem) {
+    session.go_to(problem)
+    on.close()
+  }
+
+  <dialog.Dialog class="chooser" aria-label="Sums to choose from" on.close={on.close()}>
+    <header>
+      <h2>"Choose a sum"</h2>
+      <button class="ghost icon" aria-label="Close" on.click={on.close()}>
+        <Icon name={icons.x}/>
+      </button>
+    </header>
+    <div class="lessons">
+      for lesson in Lesson.all {
+        <button class="plain lesson" on.click={choose(lesson.example())}>
+          <span>{lesson.title}</span>" "
+          <b>{lesson.example().title()}</b>" "
+          <small>{lesson.about}</small>
+        </button>
+      }
+    </div>
+    <OwnSum on.choose={choose(value)}/>
+    <Sharing/>
+  </dialog.Dialog>
+}
+
+view OwnSum(on.choose: Problem) {
+  var start = ""
+  var away = ""
+  var refusal: Refusal? = none
+
+  fn submit() {
+    problem = Problem.read(@start, @away) catch Refusal(why) {
+      @refusal = why
+      return
+    }
+
+    on.choose(problem)
+  }
+
+  <form on.submit={submit()} on.input={@refusal = none}>
+    <h3>"Or use tonight's homework"</h3>
+    <div class="fields">
+      <label>
+        "Start with" <input inputmode="numeric" autocomplete="off" value={edit @start}/>
+      </label>
+      <label>"Take away" <input inputmode="numeric" autocomplete="off" value={edit @away}/></label>
+      <button class="primary">"Set it out"</button>
+    </div>
+    if @refusal is some(refusal) { <p class="danger" role="alert">{refusal.message}</p> }
+  </form>
+}
+
+view Sharing() {
+  action copy_link() {
+    skip if running
+
+    if await Clipboard.write(session.link()) {
+      toasts.show("Link copied.", kind: :success)
+    } else {
+      toasts.show(
+        "This browser wouldn't copy it. The link is {session.link()}",
+        kind: :error,
+        duration: 0s,
+      )
+    }
+  }
+
+  <div class="sharing">
+    <p>
+      <b>"Teachers: "</b>
+      "send families a link that opens {session.work.problem.title()}, the sum that's on the mat."
+    </p>
+    <button on.click={copy_link()}><Icon name={icons.link}/>"Copy link"</button>
+  </div>
+}
