@@ -18,8 +18,9 @@ h3 { font-size: 1.15rem }
   white-space: normal;
 }
 
+.lesson.done { background: light-dark(#eaf8ea, #14361f) }
 .lesson:hover { background: var(--muted); border-color: var(--primary) }
-.lesson span { color: var(--primary-text); font-weight: 600 }
+.lesson span { display: flex; gap: 0.3rem; align-items: center; color: var(--primary-text); font-weight: 600 }
 .lesson b { font-size: 1.35rem }
 .lesson small { color: var(--muted-foreground) }
 

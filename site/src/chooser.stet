@@ -21,9 +21,13 @@ pub view Chooser(on.close) {
     </header>
     <div class="lessons">
       for lesson in Lesson.all {
-        <button class="plain lesson" on.click={choose(lesson.example())}>
-          <span>{lesson.title}</span>" "
-          <b>{lesson.example().title()}</b>" "
+        is_done = session.has_finished(lesson.example())
+        <button class="plain lesson" class.done={is_done} on.click={choose(lesson.example())}>
+          <span>
+            {lesson.title}
+            if is_done { <Icon name={icons.circle_check} aria-label="Done"/> }
+          </span>
+          <b>{lesson.example().title()}</b>
           <small>{lesson.about}</small>
         </button>
       }

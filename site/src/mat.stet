@@ -1,4 +1,5 @@
 // The blocks on the mat and in its tray, and the moves that a hand can make with them.
+import json { Json }
 import ./places { Counts, Number, Place, digits }
 
 // Splitting and joining are the two trades. Each names the place that its blocks leave.
@@ -7,6 +8,8 @@ pub type Move =
   | join(Place)
   | remove(place: Place, count: Int)
   | put_back(place: Place, count: Int)
+
+pub Move is Json
 
 pub fn Move.is_trade(self) -> Bool { self is :split(_) | :join(_) }
 

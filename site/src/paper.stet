@@ -1,4 +1,5 @@
 // The written column sum. Like real paper, it takes any mark, right or wrong.
+import json { Json }
 import ./places { Number, Place }
 
 // A column's printed digit is at level 0. Crossing out the number at one level makes room for a
@@ -32,11 +33,14 @@ pub data Column {
   answer: Number? = none,
 }
 
+pub Column is Json
+
 pub fn Column.crossings(self) -> Int {
   @rewrites.size + if @is_top_crossed { 1 } else { 0 }
 }
 
 pub type Paper { columns: [Column; 4] }
+pub Paper is Json
 
 pub fn Paper.new() -> Paper {
   Paper { columns: [Column {}, Column {}, Column {}, Column {}] }

@@ -1,4 +1,5 @@
 // The four places, and a count of blocks for each.
+import json { Json }
 
 pub table Place | worth: Int | one: Str   | title: Str  | initial: Str {
   ones          | 1          | "one"      | "Ones"      | "O"
@@ -6,6 +7,8 @@ pub table Place | worth: Int | one: Str   | title: Str  | initial: Str {
   hundreds      | 100        | "hundred"  | "Hundreds"  | "H"
   thousands     | 1000       | "thousand" | "Thousands" | "Th"
 }
+
+pub Place is Json
 
 // `Place.all` runs from the ones up, as a sum is worked. This is the order in which it's read.
 pub const left_to_right: List<Place> = [:thousands, :hundreds, :tens, :ones]

@@ -1,7 +1,9 @@
 // A subtraction that blocks can show.
+import json { Json }
 import ./places { Number, Place, digits, left_to_right }
 
 pub data Problem { start: Number, away: Number } where 1 <= away <= start
+pub Problem is Json
 
 pub table Refusal | message: Str {
   not_a_number    | "Type two whole numbers, such as 403 and 168."

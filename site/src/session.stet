@@ -1,10 +1,12 @@
 // The sum that's on the page.
 import browser
 import router
+import storage
 import extra/undo
 import ./hint
 import ./lessons { Lesson }
 import ./problem { Problem }
+import ./shelf { Shelf }
 import ./work { Act, Work }
 
 // The address says which sum it is, so that a teacher can link to one.
@@ -12,7 +14,9 @@ live linked = Problem.from_slug(router.query("sum") else "")
 live problem = @linked else Lesson.one_trade.example()
 pub live is_link_damaged = router.query("sum") is not none and @linked is none
 
-pub var work = Work(@problem)
+live saved = storage.slot("place-blocks", Shelf())
+
+pub var work = @saved.value.work_on(@problem)
 pub var history = undo.History<Work>.new()
 
 // What has just been done, for the page to animate and talk about.
@@ -27,7 +31,7 @@ pub live is_done = hint.is_done(@work)
 task follow_address {
   restart on @problem
 
-  @work = Work(@problem)
+  @work = @saved.value.work_on(@problem)
   @history.clear()
   @latest = none
   @wants_hints = false
@@ -50,7 +54,7 @@ pub fn perform(act: Act) {
   @work.apply(act)
   if @work == before { return }
   if not is_retyping(act) { @history.record(before) }
-  @latest = act
+  note_change(act)
 }
 
 // The keystrokes of one number are undone together.
@@ -63,11 +67,19 @@ fn is_retyping(act: Act) -> Bool {
 
 pub fn step_back() {
   @history.undo(edit @work)
-  @latest = none
+  note_change(none)
 }
 
 pub fn start_over() {
   @history.record(@work)
   @work = Work(@work.problem)
-  @latest = none
+  note_change(none)
 }
+
+fn note_change(act: Act?) {
+  @latest = act
+  changed = copy @work
+  @saved.change(it => it.keep(changed))
+}
+
+pub fn has_finished(other: Problem) -> Bool { hint.is_done(@saved.value.work_on(other)) }

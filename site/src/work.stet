@@ -23,6 +23,10 @@ pub fn Work.new(problem: Problem) -> Work {
   Work { problem, mat: Mat(problem.start), paper: Paper(), moves: [] }
 }
 
+pub fn Work.restore(problem: Problem, moves: [Move], paper: Paper) -> Work {
+  Work { ..Work(problem), paper }.after(moves.map(move => Act.hand(move)))
+}
+
 pub fn Work.is_fresh(self) -> Bool { self == Work(@problem) }
 
 pub fn Work.apply(edit self, act: Act) {

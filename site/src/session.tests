@@ -1,0 +1,48 @@
+import test_tabs { css, open_tab }
+
+with test_tabs
+
+test "after a reload, the hint starts from the mat as it was left" {
+  tab = open_tab("/?sum=403-168")
+  tab.click("Break 1 hundred")
+  tab.click("Cross out 4 hundreds")
+  tab.click("Take 1 one")
+  tab.click("Undo")
+  tab.reload()
+  expect tab.texts(css(".tally b")) == ["0 thousands", "3 hundreds", "10 tens", "3 ones"]
+  tab.click("Hint")
+  expect tab.texts(css(".lead")) == ["Write 3 above the hundreds."]
+  tab.click("Start over")
+  tab.reload()
+  expect tab.texts(css(".tally b")) == ["0 thousands", "4 hundreds", "0 tens", "3 ones"]
+}
+
+test "two tabs on different sums don't lose each other's work" {
+  (first, second) = (open_tab("/?sum=52-27"), open_tab("/?sum=403-168"))
+  for _ in 0..2 {
+    first.click("Take 1 ten")
+    second.click("Take 1 one")
+  }
+
+  first.visit("/?sum=403-168")
+  second.visit("/?sum=52-27")
+  expect first.texts(css(".balance")) == ["401 on the mat + 2 taken away = 403"]
+  expect second.texts(css(".balance")) == ["32 on the mat + 20 taken away = 52"]
+}
+
+test "the page works when its storage is damaged or full" {
+  tab = open_tab("/?sum=52-27")
+  tab.store(:local, "place-blocks", "[oops")
+  tab.reload()
+  tab.set_storage_full(true)
+  tab.click("Take 1 ten")
+  expect tab.texts(css(".balance")) == ["42 on the mat + 10 taken away = 52"]
+}
+
+test "a finished example is ticked in the list of sums" {
+  tab = open_tab("/?sum=568-243")
+  tab.click("Hint")
+  for _ in 0..6 { tab.click("Show me") }
+  tab.click("New sum")
+  expect tab.texts(css(".lesson.done b")) == ["568 − 243"]
+}
