@@ -1,6 +1,7 @@
 import site
 import widgets/shortcuts
 import widgets/toasts
+import ./carrying
 import ./coach_view { CoachView }
 import ./mat_view { MatView }
 import ./paper_view { PaperView }
@@ -11,11 +12,24 @@ import ./toolbar { Toolbar }
 // A school can put the page in any folder of its site.
 const config = site.Config { base: "./" }
 
+type Shortcut = undo | let_go
+
+fn run(shortcut: Shortcut) {
+  match shortcut {
+    :undo => session.step_back()
+    :let_go => carrying.let_go()
+  }
+}
+
 view Page() {
   var listener = shortcuts.Listener()
-  live commands = [shortcuts.Command { id: "undo", label: "Undo", keys: "mod+z" }]
+  live command = if carrying.is_carrying {
+    shortcuts.Command { id: Shortcut.let_go, label: "Put the block back", keys: "escape" }
+  } else {
+    shortcuts.Command { id: Shortcut.undo, label: "Undo", keys: "mod+z" }
+  }
 
-  <main on.keydown={if @listener.press(event, @commands) is not none { session.step_back() }}>
+  <main on.keydown={if @listener.press(event, [@command]) is some(shortcut) { run(shortcut) }}>
     <header>
       <hgroup>
         <h1>"Subtraction with place blocks"</h1>

@@ -35,6 +35,14 @@ view LaidBlock(place: Place, at: Spot, arrival: Spot) {
   </g>
 }
 
+pub view LooseBlock(place: Place) {
+  live shape = layout.shape(place)
+
+  <svg class="place-{place.name}" width={@shape.width} height={@shape.height} aria-hidden="true">
+    <Faces place={place}/>
+  </svg>
+}
+
 view Faces(place: Place) {
   live shape = layout.shape(place)
 

@@ -12,6 +12,7 @@
 .places { display: grid; grid: auto auto auto 1fr / auto-flow minmax(0, 1fr) }
 .place { display: grid; grid: subgrid / minmax(0, 1fr); grid-row: span 4 }
 .place + .place { box-shadow: -1px 0 rgb(255 255 255 / 0.2) }
+.place.aimed { background: rgb(255 255 255 / 0.14) }
 .place.unused .tally { opacity: 0.6 }
 .place.unused .moves { visibility: hidden }
 
@@ -56,7 +57,7 @@
   outline-offset: -4px;
 }
 
-.tray:enabled:hover { background: #f3e2c1 }
+.tray.aimed, .tray:enabled:hover { background: #f3e2c1 }
 
 .slots { display: flex; flex-wrap: wrap; justify-content: center; gap: 4px; max-width: 140px }
 .slot { width: 22px; height: 22px; border: 1.5px dashed #967a47; border-radius: 2px }

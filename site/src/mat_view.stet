@@ -1,9 +1,10 @@
 // The mat, with a column for each place and a tray for the blocks that are taken away.
 import icons { Icon }
 import ./blocks { Pile }
+import ./carrying { CarriedBlock }
+import ./layout { most_drawn }
 import ./mat { Move }
 import ./places { Place, left_to_right }
-import ./layout { most_drawn }
 import ./session
 import ./work { Act }
 
@@ -21,6 +22,7 @@ pub view MatView() {
       " = "
       <b>{@mat.start.with_commas()}</b>
     </p>
+    <CarriedBlock/>
   </section>
 }
 
@@ -31,6 +33,8 @@ view Column(place: Place) {
 
   <div
     class="place place-{place.name}"
+    id="column-{place.name}"
+    class.aimed={carrying.is_aimed_at(:column(place))}
     class.unused={place.worth > @mat.start}
     role="group"
     aria-label={place.title}
@@ -38,7 +42,13 @@ view Column(place: Place) {
     <p class="tally">
       <b>{place.amount(@count)}</b><small>"worth {(@count * place.worth).with_commas()}"</small>
     </p>
-    <div class="blocks" id="pile-{place.name}" on.click={session.perform(:hand(:remove(place, 1)))}>
+    <div
+      class="blocks"
+      id="pile-{place.name}"
+      on.pointerdown={carrying.press(place, event)}
+      on.touchmove={if carrying.is_carrying { event.prevent_default() }}
+      on.click={carrying.tap(place)}
+    >
       <Pile mat={@mat} place={place} latest={@latest}/>
     </div>
     <div class="moves">
@@ -95,6 +105,7 @@ view Tray(place: Place) {
 
   <button
     class="plain tray"
+    class.aimed={carrying.is_aimed_at(:tray)}
     class.hinted={is_hinted(:put_back(place, 1))}
     id="tray-{place.name}"
     aria-label="Put back 1 {place.one}"
