@@ -1,8 +1,4 @@
-.chooser { width: min(46rem, 100vw - 1rem); max-width: none }
-
-header { display: flex; align-items: center; justify-content: space-between }
-h2, h3, p { margin: 0 }
-h2 { font-size: 1.5rem }
+h3, p { margin: 0 }
 h3 { font-size: 1.15rem }
 
 .lessons { display: grid; grid-template-columns: repeat(3, minmax(0, 1fr)); gap: 0.6rem }

@@ -1,8 +1,8 @@
 // The dialog for choosing a sum, and for sending one to someone else.
 import icons { Icon }
-import widgets/dialog
 import widgets/toasts
 import ./lessons { Lesson }
+import ./modal { Modal }
 import ./problem { Problem, Refusal }
 import ./session
 
@@ -12,13 +12,7 @@ pub view Chooser(on.close) {
     on.close()
   }
 
-  <dialog.Dialog class="chooser" aria-label="Sums to choose from" on.close={on.close()}>
-    <header>
-      <h2>"Choose a sum"</h2>
-      <button class="ghost icon" aria-label="Close" on.click={on.close()}>
-        <Icon name={icons.x}/>
-      </button>
-    </header>
+  <Modal title="Choose a sum" on.close={on.close()}>
     <div class="lessons">
       for lesson in Lesson.all {
         is_done = session.has_finished(lesson.example())
@@ -34,7 +28,7 @@ pub view Chooser(on.close) {
     </div>
     <OwnSum on.choose={choose(value)}/>
     <Sharing/>
-  </dialog.Dialog>
+  </Modal>
 }
 
 view OwnSum(on.choose: Problem) {

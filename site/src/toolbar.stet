@@ -1,10 +1,12 @@
 // The buttons at the top of the page.
 import icons { Icon }
 import ./chooser { Chooser }
+import ./guide { Guide }
 import ./session
 
 pub view Toolbar() {
   var is_choosing = false
+  var is_reading_guide = false
 
   <div class="toolbar">
     <Tool
@@ -20,8 +22,10 @@ pub view Toolbar() {
       on.click={session.start_over()}
     />
     <Tool icon={icons.layout_grid} label="New sum" on.click={@is_choosing = true}/>
+    <Tool icon={icons.book_open} label="How it works" on.click={@is_reading_guide = true}/>
   </div>
   if @is_choosing { <Chooser on.close={@is_choosing = false}/> }
+  if @is_reading_guide { <Guide on.close={@is_reading_guide = false}/> }
 }
 
 view Tool(icon: icons.Drawing, label: Str, ...button) {

@@ -27,3 +27,12 @@ test "starting over clears the mat and the paper, and can be undone" {
   tab.click("Undo")
   expect tab.value("Answer: hundreds") == "2" and tab.count(css("#pile-hundreds .block")) == 2
 }
+
+test "the guide shows what each block trades for" {
+  tab = open_tab("/")
+  tab.click("How it works")
+  expect tab.texts(css("figcaption"))
+    == ["1 thousand = 10 hundreds", "1 hundred = 10 tens", "1 ten = 10 ones", "1 one"]
+  tab.click("Close")
+  expect tab.count(css("dialog")) == 0
+}

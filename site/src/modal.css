@@ -1,0 +1,4 @@
+.modal { width: min(46rem, 100vw - 1rem); max-width: none }
+
+header { display: flex; align-items: center; justify-content: space-between }
+h2 { margin: 0; font-size: 1.5rem }
