@@ -20,3 +20,6 @@ html, body { background: light-dark(#f6f0e4, #191714) }
 
 /* The control that the hint is about. It has to win over each control's own shadow. */
 .hinted { box-shadow: inset 0 0 0 3px var(--hint), 0 0 12px 2px var(--hint) !important }
+
+/* On a small screen the coach stays at the top, and mustn't cover the focused control. */
+html { scroll-padding-top: 9rem }

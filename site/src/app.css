@@ -6,8 +6,9 @@ hgroup p { margin: 0.15rem 0 0 }
 
 .desk { display: grid; grid-template-columns: minmax(0, 1fr) minmax(19rem, 34%); gap: 1.25rem }
 
-@media (max-width: 860px) {
+@media (max-width: 740px) {
   main { gap: 0.6rem; padding: 0.75rem 0.5rem 2rem }
   h1 { font-size: 1.4rem }
+  hgroup p { display: none }
   .desk { grid-template-columns: minmax(0, 1fr); gap: 0.6rem }
 }

@@ -1,7 +1,7 @@
 import site
 import widgets/shortcuts
 import widgets/toasts
-import ./carrying
+import ./carrying { CarriedBlock }
 import ./coach_view { CoachView }
 import ./mat_view { MatView }
 import ./paper_view { PaperView }
@@ -49,6 +49,7 @@ view Page() {
       <StrayList/>
       <PartnerList/>
     </div>
+    <CarriedBlock/>
     <toasts.ToastList/>
   </main>
 }

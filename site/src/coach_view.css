@@ -32,17 +32,22 @@ p { margin: 0; line-height: 1.4 }
 
 .buttons { display: flex; flex: none; gap: 0.4rem }
 
+/* The next sum's buttons stay clear of where "Show me" was, in case it's pressed once too often. */
+@media (min-width: 1001px) {
+  .done { justify-content: start; gap: 2rem }
+}
+
 @media (max-width: 1000px) {
   .lead { font-size: 1rem }
   .say { font-size: 0.9rem }
 }
 
-@media (max-width: 860px) and (min-height: 600px) {
+@media (max-width: 740px) and (min-height: 600px) {
   .coach { position: sticky; top: 0.25rem; z-index: 2 }
 }
 
 @media (max-width: 600px) {
-  .coach { gap: 0.5rem; min-height: 7.75rem; padding-inline: 0.7rem }
+  .coach { gap: 0.5rem; min-height: 8.1rem; padding-inline: 0.7rem }
   p { line-height: 1.25 }
   .lead { font-size: 0.92rem }
   .done .lead { font-size: 1.15rem }

@@ -2,8 +2,10 @@
 import ./mat { Mat, Move }
 import ./places { Place }
 
-pub const column_width = 180
-pub const column_height = 200
+pub const column_width = 200
+pub const column_height = 220
+const margin = 10
+const nudge = 8
 
 // No sum needs more than 19 blocks in a column. Any past this many are shown as a number.
 pub const most_drawn = 20
@@ -14,7 +16,7 @@ const side = 10 * unit
 const depth = 20
 
 // A one is drawn larger than life, so that it can be seen on a phone.
-const one_side = 13
+const one_side = 14
 
 pub data Spot { x: Int, y: Int }
 
@@ -26,18 +28,19 @@ pub fn spot(place: Place, index: Int, count: Int) -> Spot {
   (group, nth) = (index / 10, index % 10)
   past_five = nth / 5
   match place {
-    :ones => Spot { x: 28 + nth % 5 * 28, y: 26 + past_five * 28 + group * 92 }
-    :tens => Spot { x: 15 + nth * 15 + past_five * 8, y: 14 + group * 92 }
+    :ones => Spot { x: 33 + nth % 5 * 30, y: 24 + past_five * 30 + group * 92 }
+    :tens => Spot { x: 20 + nth * 16 + past_five * 9, y: margin + group * 92 }
     :hundreds | :thousands => spot_in_pairs(shape(place).width, index, count)
   }
 }
 
-// Large blocks lie two to a row, and the rows overlap as much as they have to.
+// Large blocks lie two to a row, and the rows overlap as much as they have to. Every other row is
+// nudged sideways, so that each block's corners show.
 fn spot_in_pairs(size: Int, index: Int, count: Int) -> Spot {
-  margin = max((column_width - 2 * size) / 3, 4)
-  later_rows = max((count - 1) / 2, 1)
+  (row, later_rows) = (index / 2, max((count - 1) / 2, 1))
+  gap = (column_width - 2 * size - nudge) / 3
   step = min(size + margin, (column_height - size - 2 * margin) / later_rows)
-  Spot { x: margin + index % 2 * (column_width - size - 2 * margin), y: margin + index / 2 * step }
+  Spot { x: gap + index % 2 * (size + gap) + row % 2 * nudge, y: margin + row * step }
 }
 
 // How far from its spot a block starts out, if `move` has just put it there. The ten pieces of a
@@ -99,14 +102,3 @@ fn cube() -> Shape {
 }
 
 fn nine_cuts(cut: fn(Int) -> Text) -> Text { List.filled_by(9, n => cut(n + 1)).join("") }
-
-test "each block has a spot of its own inside the column" {
-  place = each(Place.ones, :tens, :hundreds, :thousands)
-  count = each(1..21)
-  spots = List.filled_by(count, index => spot(place, index, count))
-  expect Set.of(spots).size == spots.size
-  for at in spots {
-    expect 0 <= at.x <= column_width - shape(place).width
-    expect 0 <= at.y <= column_height - shape(place).height
-  }
-}

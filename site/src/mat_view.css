@@ -1,4 +1,7 @@
 .mat {
+  display: grid;
+  grid-template-rows: 1fr auto;
+  container-type: inline-size;
   color: #f3faf6;
   background: radial-gradient(120% 100% at 50% 0, #276b5b, #17463c);
   border-radius: 20px;
@@ -59,9 +62,10 @@
 
 .tray.aimed, .tray:enabled:hover { background: #f3e2c1 }
 
-.slots { display: flex; flex-wrap: wrap; justify-content: center; gap: 4px; max-width: 140px }
+.slots { display: flex; flex-wrap: wrap; justify-content: center; gap: 4px; max-width: 146px }
 .slot { width: 22px; height: 22px; border: 1.5px dashed #967a47; border-radius: 2px }
-.place-thousands .slot { clip-path: polygon(0 25%, 25% 0, 100% 0, 100% 75%, 75% 100%, 0 100%); background: #dfc99f }
+.place-thousands .slot { margin: 4px 3px 0 0; box-shadow: 2px -2px #d6bd8c, 4px -4px #d6bd8c }
+.place-thousands .slot.filled { box-shadow: 2px -2px #c9644f, 4px -4px #c9644f }
 .place-tens .slot { width: 9px; height: 42px }
 .place-ones .slot { width: 13px; height: 13px }
 .place-ones .slots { max-width: 82px }
@@ -82,14 +86,15 @@
   from { translate: 0 -130px; scale: 1.8 }
 }
 
-@media (max-width: 600px) {
+@container (max-width: 620px) {
   .place.unused { display: none }
   .tally { padding-top: 0.5rem }
-  .tally b { font-size: 0.85rem }
+  .tally b { font-size: min(3.55cqw, 1.1rem); white-space: nowrap }
   .tally small, .taken, .move { font-size: 0.75rem }
-  .blocks { width: 100%; max-width: 120px; margin-inline: auto }
-  .moves { flex-wrap: wrap; padding: 0.3rem 0.2rem 0.4rem; gap: 2px }
-  .move { flex-basis: 2.1rem }
+  .blocks { width: 100%; max-width: max(120px, 25cqw); margin-inline: auto }
+  .moves { flex-wrap: wrap; padding: 0 0.15rem 0.4rem; gap: 2px }
+  .move { min-height: 38px; line-height: 1.1 }
+  .move:not(.trade) { flex-basis: 100%; order: 1 }
   .tray { min-height: 72px; padding-inline: 0.1rem }
   .slots { gap: 2px }
   .slot { width: 15px; height: 15px }

@@ -1,7 +1,7 @@
 // The mat, with a column for each place and a tray for the blocks that are taken away.
 import icons { Icon }
 import ./blocks { Pile }
-import ./carrying { CarriedBlock }
+import ./carrying
 import ./layout { most_drawn }
 import ./mat { Move }
 import ./places { Place, left_to_right }
@@ -22,7 +22,6 @@ pub view MatView() {
       " = "
       <b>{@mat.start.with_commas()}</b>
     </p>
-    <CarriedBlock/>
   </section>
 }
 
@@ -79,6 +78,7 @@ view MoveButton(move: Move, label: Str, icon: icons.Drawing, word: Str) {
   if move is :split(:ones) | :join(:thousands) { return }
   <button
     class="plain move"
+    class.trade={move.is_trade()}
     class.hinted={is_hinted(move)}
     aria-label={label}
     title={label}

@@ -10,6 +10,6 @@ pub view Modal(title: Str, on.close, children: view()) {
         <Icon name={icons.x}/>
       </button>
     </header>
-    children()
+    <div class="contents">children()</div>
   </dialog.Dialog>
 }

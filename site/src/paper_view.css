@@ -26,13 +26,16 @@ h2 { margin: 0; font: 700 1.25rem var(--font-sans); text-align: center }
 }
 
 .minus { grid-area: 3 / 1; font-size: 2.4rem; line-height: 3.5rem; border-bottom: 3px solid }
-.digits { display: grid; grid: subgrid / minmax(0, 1fr); grid-row: 1 / span 4 }
+
+.digits {
+  display: grid;
+  grid: subgrid / minmax(0, 1fr);
+  grid-row: 1 / span 4;
+  background: linear-gradient(color-mix(in srgb, var(--block) 28%, transparent), transparent 80%);
+}
 
 abbr {
-  justify-self: center;
-  width: 2.2rem;
   background: var(--block);
-  border-radius: 6px;
   font-size: 0.9rem;
   font-weight: 700;
   text-align: center;
@@ -91,7 +94,7 @@ input {
 
 .answer input { height: 3.6rem; font-size: 2.4rem }
 
-.tags { --tag-size: 0.75rem; position: absolute; top: -0.35rem; right: -0.1rem; display: grid; gap: 1px; pointer-events: none }
+.tags { --tag-size: 0.75rem; position: absolute; top: -0.4rem; right: 0.1rem; display: flex; gap: 1px; pointer-events: none }
 
 @media (prefers-reduced-motion: no-preference) {
   .crossed::after { animation: strike 0.25s ease-out }
@@ -102,7 +105,8 @@ input {
   to { clip-path: inset(0) }
 }
 
-@media (max-width: 860px) {
+@media (max-width: 740px) {
   .paper { padding: 0.6rem }
-  .tops { min-height: 4.2rem }
+  .tops { min-height: 6.8rem }
+  h2 { font-size: 1rem }
 }

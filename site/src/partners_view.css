@@ -31,11 +31,12 @@ q { grid-column: 1 / -1 }
   from { opacity: 0 }
 }
 
-@media (min-width: 861px) {
+@media (min-width: 741px) {
   .partners { grid-area: 2 / 1 }
 }
 
 @media (max-width: 600px) {
+  section { padding-top: 0.5rem }
   .partners li { grid-template-columns: auto 1fr }
   .partners li div { grid-column: 2 }
 }
