@@ -55,6 +55,10 @@ pub fn Mat.after(self, move: Move) -> Mat {
     result.remaining.value() == @remaining.value() and result.removed == @removed
   }
 
+  claim if move is :remove(place, count) and 1 <= count <= @remaining.at(place) {
+    result.removed.value() == @removed.value() + count * place.worth
+  }
+
   claim if @allows(move) {
     every place: Place { result.held(place) == @held(place) + move.gain(place) }
   }

@@ -59,6 +59,12 @@ pub fn Counts.add(edit self, place: Place, count: Int) {
 
 pub fn Counts.value(self) -> Int { @thousands * 1000 + @hundreds * 100 + @tens * 10 + @ones }
 
+// The mat's claims are stated with `value`, so it's checked against the table of places.
+pub proof fn each_block_counts_for_its_worth(counts: Counts) {
+  require every place: Place { 0 <= counts.at(place) <= 9999 }
+  claim counts.value() == Place.all.sum(place => counts.at(place) * place.worth)
+}
+
 pub fn digits(number: Number) -> Counts {
   claim result.value() == number
   claim every place: Place { 0 <= result.at(place) <= 9 }
