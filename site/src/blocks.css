@@ -11,7 +11,16 @@ svg { display: block; overflow: visible }
 
 .grooves { fill: none; stroke: var(--block-edge); stroke-width: 0.6; opacity: 0.5 }
 .shade { fill: var(--block-edge); opacity: 0.35 }
-.more { fill: white; font-size: 15px; font-weight: 700; text-anchor: middle; stroke: #17463c; stroke-width: 4; paint-order: stroke }
+
+.more {
+  fill: white;
+  font-size: 15px;
+  font-weight: 700;
+  text-anchor: middle;
+  stroke: #17463c;
+  stroke-width: 4;
+  paint-order: stroke;
+}
 
 @media (prefers-reduced-motion: no-preference) {
   .spot { transition: translate 0.4s }

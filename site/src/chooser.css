@@ -16,12 +16,27 @@ h3 { font-size: 1.15rem }
 
 .lesson.done { background: light-dark(#eaf8ea, #14361f) }
 .lesson:hover { background: var(--muted); border-color: var(--primary) }
-.lesson span { display: flex; gap: 0.3rem; align-items: center; color: var(--primary-text); font-weight: 600 }
+
+.lesson span {
+  display: flex;
+  gap: 0.3rem;
+  align-items: center;
+  color: var(--primary-text);
+  font-weight: 600;
+}
+
 .lesson b { font-size: 1.35rem }
 .lesson small { color: var(--muted-foreground) }
 
 form { display: grid; gap: 0.5rem; max-width: none }
-.fields { display: grid; grid-template-columns: minmax(0, 1fr) minmax(0, 1fr) auto; gap: 0.6rem; align-items: end }
+
+.fields {
+  display: grid;
+  grid-template-columns: minmax(0, 1fr) minmax(0, 1fr) auto;
+  gap: 0.6rem;
+  align-items: end;
+}
+
 input { width: 100%; min-width: 0 }
 
 .sharing {

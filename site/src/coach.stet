@@ -50,7 +50,8 @@ fn why_split(work: Work, source: Place) -> Text {
     + "but we have {work.mat.remaining.at(short)}."
   empty = Place.all.filter(place => short.worth < place.worth < source.worth)
   if empty.is_empty() { return "{need} Where can we get more?" }
-  "{need} There are no {empty.map(place => place.name).join(" or ")} to break, so we start with a {source.one}."
+  missing = empty.map(place => place.name).join(" or ")
+  "{need} There are no {missing} to break, so we start with a {source.one}."
 }
 
 fn stroke_advice(work: Work, stroke: Stroke) -> Speech {
@@ -122,14 +123,17 @@ fn question(work: Work) -> Text {
   if not work.is_fresh() { return "Does the paper tell the same story as the blocks?" }
   place = Place.all.first_where(place => work.problem.bottom_digit(place) > 0)
     else panic("something is always taken")
-  "We need to take away {place.amount(work.problem.bottom_digit(place))}. Do we have enough, or should we break a bigger block?"
+  "We need to take away {place.amount(work.problem.bottom_digit(place))}. "
+    + "Do we have enough, or should we break a bigger block?"
 }
 
 fn about_move(work: Work, move: Move) -> Text {
-  value = work.mat.remaining.value().with_commas()
+  swap = "We only swapped, so the mat is still worth {work.mat.remaining.value().with_commas()}."
   match move {
-    :split(place) => "{place.amount(1)} is the same as {story.received(move)}. We only swapped, so the mat is still worth {value}."
-    :join(place) => "{place.amount(10)} are the same as {story.received(move)}. We only swapped, so the mat is still worth {value}."
-    :remove(place, _) | :put_back(place, _) => "That makes {place.amount(work.mat.removed.at(place))} taken away, and {work.mat.remaining.at(place)} left on the mat."
+    :split(place) => "{place.amount(1)} is the same as {story.received(move)}. {swap}"
+    :join(place) => "{place.amount(10)} are the same as {story.received(move)}. {swap}"
+    :remove(place, _) | :put_back(place, _) =>
+      "That makes {place.amount(work.mat.removed.at(place))} taken away, "
+        + "and {place.amount(work.mat.remaining.at(place))} left on the mat."
   }
 }

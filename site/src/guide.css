@@ -8,7 +8,14 @@
   border-radius: 12px;
 }
 
-figure { display: grid; grid-template-rows: subgrid; grid-row: span 2; place-items: end center; margin: 0 }
+figure {
+  display: grid;
+  grid-template-rows: subgrid;
+  grid-row: span 2;
+  place-items: end center;
+  margin: 0;
+}
+
 figcaption { align-self: start; color: inherit; font-size: 0.85rem; text-align: center }
 figcaption b { display: block }
 

@@ -72,7 +72,15 @@
 .place .slot.filled { background: var(--block); border: 1.5px solid var(--block-edge) }
 .place .slot.extra { border: 2.5px solid #b3261e }
 
-.taken { display: flex; gap: 0.2rem; align-items: center; font-size: 0.85rem; font-weight: 600; text-align: center }
+.taken {
+  display: flex;
+  gap: 0.2rem;
+  align-items: center;
+  font-size: 0.85rem;
+  font-weight: 600;
+  text-align: center;
+}
+
 .taken.over { color: #9b1c15 }
 
 .balance { margin: 0; padding: 0.5rem; color: #3f2d14; background: #dcc293; text-align: center }

@@ -41,8 +41,10 @@ view Column(place: Place) {
     <p class="tally">
       <b>{place.amount(@count)}</b><small>"worth {(@count * place.worth).with_commas()}"</small>
     </p>
+    // The buttons below do all that a tap or a drag here can.
     <div
       class="blocks"
+      role="presentation"
       id="pile-{place.name}"
       on.pointerdown={carrying.press(place, event)}
       on.touchmove={if carrying.is_carrying { event.prevent_default() }}

@@ -44,7 +44,14 @@ abbr {
 
 /* There's room for two rewrites, so that the sum doesn't move under the pencil. */
 .tops { display: flex; flex-direction: column-reverse; min-height: 9.6rem; padding-top: 0.5rem }
-.cell { position: relative; display: grid; grid-template-columns: minmax(0, 1fr); justify-items: center }
+
+.cell {
+  position: relative;
+  display: grid;
+  grid-template-columns: minmax(0, 1fr);
+  justify-items: center;
+}
+
 .bottom { border-bottom: 3px solid }
 .answer { margin-top: 0.7rem }
 
@@ -94,7 +101,15 @@ input {
 
 .answer input { height: 3.6rem; font-size: 2.4rem }
 
-.tags { --tag-size: 0.75rem; position: absolute; top: -0.4rem; right: 0.1rem; display: flex; gap: 1px; pointer-events: none }
+.tags {
+  --tag-size: 0.75rem;
+  position: absolute;
+  top: -0.4rem;
+  right: 0.1rem;
+  display: flex;
+  gap: 1px;
+  pointer-events: none;
+}
 
 @media (prefers-reduced-motion: no-preference) {
   .crossed::after { animation: strike 0.25s ease-out }

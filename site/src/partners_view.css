@@ -2,7 +2,14 @@ section { padding-inline: 0.25rem; outline: none }
 h2 { margin: 0 0 0.5rem; font-size: 1.25rem }
 p { margin: 0 }
 ol, ul { display: grid; gap: 0.5rem; margin: 0; padding: 0; list-style: none }
-li { display: grid; gap: 0.1rem 0.65rem; align-items: center; padding: 0.6rem 0.85rem; border-radius: 12px }
+
+li {
+  display: grid;
+  gap: 0.1rem 0.65rem;
+  align-items: center;
+  padding: 0.6rem 0.85rem;
+  border-radius: 12px;
+}
 
 .partners li {
   grid-template-columns: auto 1fr 1fr;

@@ -87,8 +87,10 @@ pub fn Stray.explanation(self, work: Work) -> Text {
   removed = work.mat.removed.at(place)
   (top, bottom) = (work.problem.top_digit(place), work.problem.bottom_digit(place))
   match @reason {
-    :early => "Our pencil got ahead of our hands! We still have {held}. Let's make the trade with the blocks too."
-    :no_trade => "We only change a number when we trade blocks, and no trade goes with this mark. We have {held}."
+    :early => "Our pencil got ahead of our hands! We still have {held}. "
+      + "Let's make the trade with the blocks too."
+    :no_trade => "We only change a number when we trade blocks, and no trade goes with this mark. "
+      + "We have {held}."
     :built_on_stray =>
       "This carries on from a number that doesn't match the blocks. Let's fix that number first."
     :skipped_zero(empty) =>
@@ -110,8 +112,10 @@ pub fn Stray.explanation(self, work: Work) -> Text {
       + "The bottom number tells us how many to take away: {place.amount(bottom)}."
     :not_taken => "We need to take away {place.amount(bottom)}, and so far we've taken {removed}. "
       + "Let's take them first, and then count what's left."
-    :took_too_many => "We took away {place.amount(removed)}, but the sum says to take {bottom}. Let's put the extra back."
-    :trade_to_come => "We have {remaining} now, but a trade is going to change that. Let's trade first, and then count."
+    :took_too_many => "We took away {place.amount(removed)}, but the sum says to take {bottom}. "
+      + "Let's put the extra back."
+    :trade_to_come => "We have {remaining} now, but a trade is going to change that. "
+      + "Let's trade first, and then count."
     :wrong_answer(written) =>
       "The paper says {written}, but we have {remaining} left. Let's touch each block and count."
   }

@@ -97,7 +97,7 @@ fn trade_remark(behind: [Place], marks: [Text]) -> Text? {
     return "Not written yet in the {behind.map(place => place.name).join(" or the ")}."
   }
 
-  if marks.is_empty() { "Traded back again, so there's nothing to write." } else { none }
+  if marks.is_empty() { "Another trade cancels this, so it needs no marks." } else { none }
 }
 
 fn taking_remark(work: Work, place: Place) -> Text? {

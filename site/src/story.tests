@@ -18,7 +18,7 @@ test "trades that cancel out ask for no marks" {
   work = moved(58, 23, [:split(:tens), :join(:ones)])
   expect entries(work).map(entry => entry.action)
     == ["Broke 1 ten into 10 ones", "Joined 10 ones into 1 ten"]
-  expect remarks(work) == List.filled(2, "Traded back again, so there's nothing to write.")
+  expect remarks(work) == List.filled(2, "Another trade cancels this, so it needs no marks.")
 }
 
 test "taking away says what has to come before its digit" {
