@@ -26,3 +26,38 @@ test "there are words for every hint on the way to the end" (problem: Problem, w
     expect commentary(work, act).lead.contains("every mark has a partner") == hint.is_done(work)
   }
 }
+
+test "the commentary follows the blocks" {
+  expect commentary(moved(580, 230, []), none) == Speech {
+    lead: "Take 230 off the mat, and write down each move as you go.",
+    say: "We need to take away 3 tens. Do we have enough, or should we break a bigger block?",
+  }
+
+  expect commentary(moved(58, 23, [:remove(:ones, 3)]), Act.hand(:remove(:ones, 3))) == Speech {
+    lead: "Nothing on the paper disagrees with the blocks. Keep going.",
+    say: "That makes 3 ones taken away, and 5 ones left on the mat.",
+  }
+
+  finished = moved(8, 3, [:remove(:ones, 3)])
+  expect commentary(finished, none).lead == "The blocks are done. Write what's left under the line."
+  expect commentary(finished.after([:pencil(:answer(:ones, 5))]), none).say
+    == "Let's check. If we put the 3 back with the 5, do we get 8 again?"
+}
+
+test "each hint's words for the child have the right numbers" {
+  var work = moved(12, 8, [:remove(:ones, 2)]), said = List<Text>()
+  while hint.next_act(work) is some(act) {
+    said.push(advice(work, act).say)
+    work.apply(act)
+  }
+
+  expect said == [
+    "We still need to take 6 ones, but we have 0. Where can we get more?",
+    "We traded, so we don't have 1 ten any more.",
+    "Now we have 0 tens, so that's what we write.",
+    "We traded, so we don't have 2 ones any more.",
+    "Now we have 12 ones, counting the tray, so that's what we write.",
+    "The bottom number has 8 ones, and so far we've taken 2.",
+    "Let's count what's left on the mat: 4 ones.",
+  ]
+}

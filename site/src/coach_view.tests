@@ -48,3 +48,12 @@ test "a hint starts from the mat as it was left, and points at the control to us
   tab.click("Hide hints")
   expect tab.count(css(".hinted")) == 0
 }
+
+test "the hint points at the tray when too much was taken, and moves on once it's put back" {
+  tab = open_tab("/?sum=58-13")
+  tab.click("Hint")
+  for _ in 0..2 { tab.click("Take 1 ten") }
+  expect tab.attribute(css(".hinted"), "aria-label") == "Put back 1 ten"
+  tab.click(css(".hinted"))
+  expect tab.texts(css(".lead")) == ["Take away 3 ones."]
+}

@@ -38,3 +38,16 @@ test "blocks that don't fit in a column are still counted" {
   expect tab.count(css("#pile-ones .block")) == 20
   expect tab.texts(css(".more")) == ["and 12 more"]
 }
+
+test "rods lie side by side inside their column" {
+  tab = open_tab("/?sum=342-127")
+  pile = tab.bounding_box(css("#pile-tens"))
+  var edge = pile.x
+  for nth in 1..=4 {
+    rod = tab.bounding_box(css("#pile-tens .spot:nth-child({nth})"))
+    expect edge < rod.x and rod.height > 5.0 * rod.width
+    edge = rod.x + rod.width
+  }
+
+  expect edge < pile.x + pile.width
+}

@@ -10,12 +10,14 @@ test "each move is listed with its marks, and with those that it lacks" {
   expect tab.texts(css(".remark"))
     == ["Not written yet in the answer.", "Not written yet in the tens or the ones."]
 
+  expect tab.texts(css(".partners .tag")) == ["−", "A"]
   tab.click("Cross out 4 tens")
   tab.type("New number of tens", "3")
   tab.type("Answer: hundreds", "2")
   expect tab.texts(css(".written"))
     == ["Hundreds: wrote 2 in the answer", "Tens: crossed out 4, wrote 3"]
   expect tab.texts(css(".remark")) == ["Not written yet in the ones."]
+  expect tab.texts(css(".partners .tag")) == ["✓", "A"]
   expect tab.count(css(".strays li")) == 0
 }
 

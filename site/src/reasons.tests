@@ -56,3 +56,21 @@ test "every mark has either a partner or an explanation" (problem: Problem, whim
     expect explained.has(mark) == pairing.partners(work, mark).is_empty()
   }
 }
+
+test "each explanation has its numbers and places the right way round" {
+  work = moved(53, 27, [:split(:tens), :remove(:ones, 9)])
+  cases: List<(Reason, Text)> = [
+    (:early, "We still have 13 ones, counting the tray."),
+    (:no_trade, "We have 13 ones, counting the tray."),
+    (:skipped_zero(:tens), "New ones come from breaking a ten, and we have no tens yet."),
+    (:added_one(:tens), "A ten doesn't turn into just 1 one."),
+    (:two_digits(15), "so 15 is too big"),
+    (:upside_down, "That's 7 take away 3,"),
+    (:took_too_many, "We took away 9 ones, but the sum says to take 7."),
+    (:trade_to_come, "We have 4 ones now,"),
+    (:wrong_answer(2), "The paper says 2, but we have 4 ones left."),
+  ]
+  for (reason, words) in cases {
+    expect Stray { mark: :answer(:ones), reason }.explanation(work).contains(words)
+  }
+}
