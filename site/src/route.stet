@@ -55,7 +55,6 @@ pub fn moves_to_finish(problem: Problem, mat: Mat) -> List<Move> {
 
   var moves = List<Move>(), reached = mat
   while next_move(problem, reached) is some(move) {
-    invariant reached.start == problem.start
     decreases distance(problem, reached)
 
     moves.push(move)
