@@ -57,3 +57,18 @@ test "the hint points at the tray when too much was taken, and moves on once it'
   tab.click(css(".hinted"))
   expect tab.texts(css(".lead")) == ["Take away 3 ones."]
 }
+
+test "a mark made before its move is kept, and the hint is to make that move" {
+  tab = open_tab("/?sum=3002-1457")
+  tab.click("Cross out 3 thousands")
+  tab.type("New number of thousands", "2")
+  tab.press("enter")
+  early = "Our pencil got ahead of our hands! We still have 3 thousands. "
+    + "Let's make the trade with the blocks too."
+  expect tab.texts(css(".strays q")) == [early, early]
+  tab.click("Hint")
+  expect tab.texts(css(".lead")) == ["Break 1 thousand into 10 hundreds."]
+  tab.click("Show me")
+  expect tab.count(css(".strays li")) == 0
+  expect tab.texts(css(".partners .written")) == ["Thousands: crossed out 3, wrote 2"]
+}

@@ -1,5 +1,6 @@
+import ./lessons { Lesson }
 import ./problem { Problem }
-import ./samples { Whim, moved, rewriting, wander }
+import ./samples { Habit, Whim, moved, rewriting, right_digit, school_marks, wander }
 
 // Follows the hints to the end, and returns them. A fresh sum takes at most 23: three trades with
 // four marks each, and a move and a digit for each column. A detour may cost one more trade.
@@ -27,6 +28,63 @@ test "a mark that's only early is kept, and the hint is its trade" {
   work =
     moved(403, 168, [:split(:hundreds)]).after(rewriting(:hundreds, [3]) + rewriting(:tens, [9]))
   expect next_act(work) == Act.hand(:split(:tens))
+}
+
+test "a parent may start by changing the thousands on paper, but only to the right number" {
+  fresh = moved(3002, 1457, [])
+  expect next_act(fresh.after(rewriting(:thousands, [2]))) == Act.hand(:split(:thousands))
+  expect next_act(fresh.after(rewriting(:thousands, [1])))
+    == Act.pencil(:erase(:rewrite(:thousands, 0)))
+}
+
+test "the whole paper may be written before a block is moved" {
+  problem = each(Lesson.all).example()
+  habit = each(Habit.all)
+  var work = Work(problem)
+  for place in left_to_right {
+    for act in school_marks(problem, place, habit) + [right_digit(problem, place)] {
+      work.apply(act)
+      expect mistakes(work).is_empty()
+    }
+  }
+
+  expect follow(edit work).all(act => act is :hand(_))
+  expect is_done(work)
+}
+
+// A careful parent's next step: any move of the blocks, needed or not, or a column's next right
+// mark.
+type Turn = split | join | remove | put_back | mark | answer
+
+test "right work is never corrected, and ends up done, however blocks and pencil take turns" (
+  drawn: Problem,
+  lesson: Lesson?,
+  habits: [Habit; 4],
+  turns: [(Turn, Place); 40],
+) {
+  problem = lesson?.example() else drawn
+  var work = Work(problem)
+  var to_write = Place.all.map(place => school_marks(problem, place, habits[Int(place)]))
+  for (turn, place) in turns {
+    if turn == :mark and to_write[Int(place)].is_empty() { continue }
+    work.apply(match turn {
+      :split => :hand(:split(place))
+      :join => :hand(:join(place))
+      :remove => :hand(:remove(place, 1))
+      :put_back => :hand(:put_back(place, 1))
+      :mark => to_write[Int(place)].remove(0)
+      :answer => right_digit(problem, place)
+    })
+
+    expect mistakes(work).is_empty()
+  }
+
+  for place in Place.all {
+    work = work.after(to_write[Int(place)] + [right_digit(problem, place)])
+  }
+
+  for move in route.moves_to_finish(problem, work.mat) { work.apply(:hand(move)) }
+  expect is_done(work)
 }
 
 test "a wrong number is corrected, and a needless crossing is erased" {

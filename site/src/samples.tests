@@ -19,6 +19,29 @@ pub fn rewriting(place: Place, numbers: [Number]) -> List<Act> {
   acts
 }
 
+// The ways to write a column that both gives a block to its right and gets ten from its left.
+pub type Habit = give_first | get_first | both_at_once
+
+// The crossings-out and new numbers that a teacher would write above a column. They're worked out
+// from the sum alone.
+pub fn school_marks(problem: Problem, place: Place, habit: Habit) -> List<Act> {
+  digit = problem.start / place.worth % 10
+  given = if problem.start % place.worth < problem.away % place.worth { 1 } else { 0 }
+  gotten = if digit - given < problem.away / place.worth % 10 { 10 } else { 0 }
+  var numbers = List<Number>()
+  if given > 0 and gotten > 0 {
+    if habit == :give_first and digit > 0 { numbers.push(digit - given) }
+    if habit == :get_first { numbers.push(digit + gotten) }
+  }
+
+  if given > 0 or gotten > 0 { numbers.push(digit + gotten - given) }
+  rewriting(place, numbers)
+}
+
+pub fn right_digit(problem: Problem, place: Place) -> Act {
+  :pencil(:answer(place, (problem.start - problem.away) / place.worth % 10))
+}
+
 // What a wandering parent might do. The numbers are near those on the mat, so that many of the
 // marks find partners.
 pub type Whim =
