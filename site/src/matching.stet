@@ -7,10 +7,13 @@ pub type Gain = Int where -10 <= it <= 10
 
 pub fn total(changes: [Change]) -> Int { changes.sum(change => change.gain) }
 
+// Which explanation of a number is chosen, if it has both.
+pub type Preference = one_trade | next_few
+
 // Moves out of `free` the changes that explain a jump of `gain` from one number to the next. One
 // trade will do wherever it comes, since the paper needn't follow the mat's order. So will the next
 // few together, as when a 0 is rewritten straight away as 9.
-pub fn take_partners(edit free: List<Change>, gain: Int) -> List<Change> {
+pub fn take_partners(edit free: List<Change>, gain: Int, prefer: Preference) -> List<Change> {
   claim is_permutation(result + free, old free)
   claim total(result) + total(free) == total(old free)
   claim result.is_empty() or total(result) == gain
@@ -20,7 +23,8 @@ pub fn take_partners(edit free: List<Change>, gain: Int) -> List<Change> {
   }
 
   if gain == 0 { return [] }
-  if free.find_where(change => change.gain == gain) is some(at) { return [free.remove(at)] }
+  single = free.find_where(change => change.gain == gain)
+  if prefer == :one_trade and single is some(at) { return [free.remove(at)] }
   for count in 1..=free.size {
     if total(free[..count]) == gain {
       partners: List<Change> = free[..count]
@@ -29,7 +33,7 @@ pub fn take_partners(edit free: List<Change>, gain: Int) -> List<Change> {
     }
   }
 
-  []
+  if single is some(at) { [free.remove(at)] } else { [] }
 }
 
 // `partners` has an entry for each number up to the first that no trade explains.
@@ -53,12 +57,22 @@ pub fn match_numbers(printed: Int, numbers: [Int], changes: [Change]) -> Matches
       or (stray != printed + total(changes) and every change in result.free { change.gain != jump })
   }
 
+  singly = match_each(printed, numbers, changes, :one_trade)
+  if singly.partners.size == numbers.size { return singly }
+
+  // A trade that's taken out of turn may be the wrong one. Breaking a hundred and nine tens looks
+  // like a ten that was joined later, and leaves those ten trades in the way of the next number.
+  in_turn = match_each(printed, numbers, changes, :next_few)
+  if in_turn.partners.size > singly.partners.size { in_turn } else { singly }
+}
+
+fn match_each(printed: Int, numbers: [Int], changes: [Change], prefer: Preference) -> Matches {
   var partners = List<List<Change>>(), free: List<Change> = changes
   for level, number in numbers {
     invariant partners.size == level
     invariant number_at(printed, numbers, level) + total(free) == printed + total(changes)
 
-    group = take_partners(edit free, number - number_at(printed, numbers, level))
+    group = take_partners(edit free, number - number_at(printed, numbers, level), prefer)
     if group.is_empty() { break }
     partners.push(group)
   }

@@ -45,7 +45,7 @@ pub fn partners(work: Work, mark: Mark) -> List<Step> {
 pub fn unwritten(work: Work, place: Place) -> List<Step> {
   var free = matches(work, place).free
   gain = matching.total(free)
-  steps_of(matching.take_partners(edit free, gain))
+  steps_of(matching.take_partners(edit free, gain, :one_trade))
 }
 
 // An answer digit counts the blocks that are left once its column is dealt with. One that's true

@@ -51,6 +51,42 @@ test "a trade that's joined back may be written down or left out" {
   expect unwritten(work.after(rewriting(:tens, [4])), :tens) == [Step.trade(1)]
 }
 
+test "a true number keeps its partners when a later trade would also explain the one under it" {
+  hundred = Move.split(:hundreds)
+  work = moved(403, 168, [hundred] + List.filled(9, Move.split(:tens)) + [hundred, hundred])
+    .after(rewriting(:tens, [1, 21]) + [:hand(:join(:ones))])
+  expect partners(work, :rewrite(:tens, 1)) == [Step.trade(10), :trade(11)]
+  expect unwritten(work, :tens) == [Step.trade(12)]
+  expect strays(work.after(rewriting(:tens, [1, 21, 23]))) == [Mark.rewrite(:tens, 2)]
+}
+
+// One trade, made again and again. Nine or ten small trades can be taken for a large one.
+table Run    | times: Int {
+  once       | 1
+  twice      | 2
+  nine_times | 9
+  ten_times  | 10
+}
+
+data Spree { place: Place, is_split: Bool, run: Run, is_written: Bool }
+
+test "a number that was copied from the mat never loses its partner" (sprees: [Spree; 30]) {
+  var work = moved(3002, 1457, [:split(:thousands), :split(:hundreds)])
+  for spree in sprees {
+    trade: Move = if spree.is_split { :split(spree.place) } else { :join(spree.place) }
+    for _ in 0..spree.run.times { work.apply(:hand(trade)) }
+    for place in Place.all {
+      level = work.paper.column(place).rewrites.size
+      held = work.mat.held(place)
+      if spree.is_written and number_at(work, place, level) != held {
+        work = work.after([:pencil(:cross_out(place)), :pencil(:rewrite(place, level, held))])
+      }
+    }
+
+    expect strays(work).is_empty()
+  }
+}
+
 test "an answer digit waits for its column to be dealt with" {
   early = moved(52, 27, [:remove(:tens, 2)]).after([:pencil(:answer(:tens, 2))])
   expect strays(early) == [Mark.answer(:tens)]
