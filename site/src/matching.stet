@@ -16,6 +16,10 @@ pub type Preference = one_trade | next_few
 pub fn take_partners(edit free: List<Change>, gain: Int, prefer: Preference) -> List<Change> {
   claim is_permutation(result + free, old free)
   claim total(result) + total(free) == total(old free)
+  claim if are_in_turn(old free) {
+    are_in_turn(free) and every change in result { not free.has(change) }
+  }
+
   claim result.is_empty() or total(result) == gain
   claim if gain != 0
       and (total(old free) == gain or (old free).any(change => change.gain == gain)) {
@@ -42,12 +46,22 @@ pub data Matches { partners: List<List<Change>>, free: List<Change> }
 pub fn match_numbers(printed: Int, numbers: [Int], changes: [Change]) -> Matches {
   // No trade is used twice, lost or made up.
   claim is_permutation(result.partners.flat_map(group => group) + result.free, changes)
+  claim every group in result.partners {
+    every change in group { changes.has(change) }
+  }
+
+  claim every change in result.free { changes.has(change) }
+  claim if are_in_turn(changes) { are_disjoint(result.partners) }
 
   // A number's partners changed the column by just as much as the number did.
   claim result.partners.size <= numbers.size
   claim every level, group in result.partners {
     not group.is_empty() and total(group) == numbers[level] - number_at(printed, numbers, level)
   }
+
+  // The trades that are left over lead from the last matched number to what the column holds.
+  claim number_at(printed, numbers, result.partners.size) + total(result.free)
+    == printed + total(changes)
 
   // A number isn't left without a partner if it's what the column now holds, or if an unused trade
   // explains it.
@@ -71,6 +85,11 @@ fn match_each(printed: Int, numbers: [Int], changes: [Change], prefer: Preferenc
   for level, number in numbers {
     invariant partners.size == level
     invariant number_at(printed, numbers, level) + total(free) == printed + total(changes)
+    invariant if are_in_turn(changes) {
+      are_in_turn(free) and are_disjoint(partners) and every taken in partners {
+        every change in taken { not free.has(change) }
+      }
+    }
 
     group = take_partners(edit free, number - number_at(printed, numbers, level), prefer)
     if group.is_empty() { break }
@@ -83,4 +102,19 @@ fn match_each(printed: Int, numbers: [Int], changes: [Change], prefer: Preferenc
 // The number that a crossing at this level goes through.
 pub fn number_at(printed: Int, numbers: [Int], level: Int) -> Int {
   if level == 0 { printed } else { numbers[level - 1] }
+}
+
+// The trades are in the order in which they were made, and so none comes twice.
+pub spec fn are_in_turn(changes: [Change]) -> Bool {
+  every later in 0..changes.size {
+    every earlier in 0..later { changes[earlier].trade < changes[later].trade }
+  }
+}
+
+pub spec fn are_disjoint(groups: [List<Change>]) -> Bool {
+  every upper in 0..groups.size {
+    every lower in 0..upper {
+      every change in groups[lower] { not groups[upper].has(change) }
+    }
+  }
 }

@@ -90,11 +90,31 @@ fn Column.cut_back(edit self, level: Size, is_crossed: Bool) {
   @is_top_crossed = is_crossed
 }
 
+pub spec fn Paper.has(self, mark: Mark) -> Bool {
+  match mark {
+    :crossing(place, level) => level < @column(place).rewrites.size
+      or (level == @column(place).rewrites.size and @column(place).is_top_crossed)
+    :rewrite(place, level) => level < @column(place).rewrites.size
+    :payback(place) => @column(place).is_paid_back
+    :answer(place) => @column(place).answer is not none
+  }
+}
+
 // Every mark in a column, in the order in which they're usually made.
 pub fn Paper.marks(self, place: Place) -> List<Mark> {
+  claim every mark: Mark { result.has(mark) == (mark.column() == place and @has(mark)) }
+
   column = @column(place)
   var marks = List<Mark>()
   for level in 0..column.crossings() {
+    invariant every mark: Mark {
+      marks.has(mark)
+        == (mark is :crossing(at, lower) | :rewrite(at, lower)
+          and at == place
+          and lower < level
+          and @has(mark))
+    }
+
     marks.push(:crossing(place, level))
     if level < column.rewrites.size { marks.push(:rewrite(place, level)) }
   }
