@@ -3,7 +3,10 @@ import ./pairing
 import ./paper { Mark, Stroke }
 import ./places { Place, left_to_right }
 import ./route
+import ./school
 import ./work { Act, Work }
+
+part proofs/hint
 
 // The mat is finished, the answer is written, and the paper and the blocks tell the same story.
 pub fn is_done(work: Work) -> Bool {
@@ -11,6 +14,21 @@ pub fn is_done(work: Work) -> Bool {
     written_answer(work) == work.problem.start - work.problem.away
   }
 
+  // The top numbers of a finished paper are what the columns hold.
+  claim if result {
+    every place: Place {
+      pairing.shown(work, place, work.paper.column(place).rewrites.size) == work.mat.held(place)
+    }
+  }
+
+  claim result
+    == (route.is_finished(work.problem, work.mat)
+      and school.is_correct_sum(work.problem, work.paper)
+      and every place: Place {
+        pairing.paired(work, place) == work.paper.column(place).rewrites.size
+      })
+
+  proof strays_by_column(work, pairing.strays(work))
   route.is_finished(work.problem, work.mat)
     and Place.all.all(place => is_complete(work, place))
     and Place.all.all(place => pairing.unwritten(work, place).is_empty())

@@ -186,6 +186,9 @@ pub spec fn shown(work: Work, place: Place, level: Int) -> Int {
 // How many of a column's new numbers have partners. They're always the lowest ones.
 pub spec fn paired(work: Work, place: Place) -> Int {
   opaque
+
+  claim 0 <= result <= work.paper.column(place).rewrites.size
+
   matches(work, place).partners.size
 }
 
