@@ -1,4 +1,5 @@
 // Matches the numbers written above one column with the trades that changed that column.
+part proofs/matching
 
 // What one trade did to the column. `trade` is its position among all the trades.
 pub data Change { trade: Int, gain: Gain }
@@ -25,6 +26,14 @@ pub fn take_partners(edit free: List<Change>, gain: Int, prefer: Preference) -> 
       and (total(old free) == gain or (old free).any(change => change.gain == gain)) {
     not result.is_empty()
   }
+
+  claim if prefer == :one_trade and gain != 0 and (old free).any(change => change.gain == gain) {
+    every other: Int {
+      times_gained(free, other) == times_gained(old free, other) - if other == gain { 1 } else { 0 }
+    }
+  }
+
+  claim if prefer == :next_few and gain != 0 { took_shortest_run(old free, free, gain) }
 
   if gain == 0 { return [] }
   single = free.find_where(change => change.gain == gain)
@@ -71,6 +80,15 @@ pub fn match_numbers(printed: Int, numbers: [Int], changes: [Change]) -> Matches
       or (stray != printed + total(changes) and every change in result.free { change.gain != jump })
   }
 
+  // The lowest numbers have partners if each is one trade, in any order, or if each was true once.
+  claim every count in 0..=numbers.size {
+    if are_single_trades(printed, numbers, changes, count) { result.partners.size >= count }
+  }
+
+  claim every moments: List<Size> {
+    if were_held(printed, numbers, changes, moments) { result.partners.size >= moments.size }
+  }
+
   singly = match_each(printed, numbers, changes, :one_trade)
   if singly.partners.size == numbers.size { return singly }
 
@@ -81,6 +99,18 @@ pub fn match_numbers(printed: Int, numbers: [Int], changes: [Change]) -> Matches
 }
 
 fn match_each(printed: Int, numbers: [Int], changes: [Change], prefer: Preference) -> Matches {
+  claim every count in 0..=numbers.size {
+    if prefer == :one_trade and are_single_trades(printed, numbers, changes, count) {
+      result.partners.size >= count
+    }
+  }
+
+  claim every moments: List<Size> {
+    if prefer == :next_few and were_held(printed, numbers, changes, moments) {
+      result.partners.size >= moments.size
+    }
+  }
+
   var partners = List<List<Change>>(), free: List<Change> = changes
   for level, number in numbers {
     invariant partners.size == level
@@ -91,7 +121,33 @@ fn match_each(printed: Int, numbers: [Int], changes: [Change], prefer: Preferenc
       }
     }
 
+    invariant if prefer == :one_trade and are_single_trades(printed, numbers, changes, level) {
+      every gain: Int {
+        times_gained(free, gain)
+          == times_gained(changes, gain) - times_written(printed, numbers, level, gain)
+      }
+    }
+
+    invariant every moments: List<Size> {
+      if prefer == :next_few
+          and level <= moments.size
+          and were_held(printed, numbers, changes, moments) {
+        is_used_up_to(changes, free, moments.get(level - 1) else 0)
+      }
+    }
+
+    spec before = free
     group = take_partners(edit free, number - number_at(printed, numbers, level), prefer)
+    prove every moments: List<Size> {
+      if prefer == :next_few
+          and level < moments.size
+          and were_held(printed, numbers, changes, moments) {
+        not group.is_empty() and is_used_up_to(changes, free, moments[level])
+      }
+    } by {
+      a_run_ends_in_time(changes, before, free, moments[level], jump_at(printed, numbers, level))
+    }
+
     if group.is_empty() { break }
     partners.push(group)
   }
@@ -116,5 +172,43 @@ pub spec fn are_disjoint(groups: [List<Change>]) -> Bool {
     every lower in 0..upper {
       every change in groups[lower] { not groups[upper].has(change) }
     }
+  }
+}
+
+pub spec fn jump_at(printed: Int, numbers: [Int], level: Int) -> Int {
+  (numbers.get(level) else printed) - (numbers.get(level - 1) else printed)
+}
+
+pub spec fn times_gained(changes: [Change], gain: Int) -> Int {
+  changes.count(change => change.gain == gain)
+}
+
+pub spec fn times_written(printed: Int, numbers: [Int], count: Int, gain: Int) -> Int {
+  range_list(0, count).count(level => jump_at(printed, numbers, level) == gain)
+}
+
+// Each of the first `count` numbers jumps by as much as one trade, and there are enough to go
+// round.
+pub spec fn are_single_trades(printed: Int, numbers: [Int], changes: [Change], count: Int) -> Bool {
+  every level in 0..count {
+    jump = jump_at(printed, numbers, level)
+    jump != 0 and times_written(printed, numbers, level, jump) < times_gained(changes, jump)
+  }
+}
+
+// Each of the first numbers is new, and is what the column held after that many changes.
+pub spec fn were_held(printed: Int, numbers: [Int], changes: [Change], moments: [Size]) -> Bool {
+  moments.size <= numbers.size and every level, moment in moments {
+    (moments.get(level - 1) else 0) <= moment <= changes.size
+      and numbers[level] == printed + total(changes[..moment])
+      and jump_at(printed, numbers, level) != 0
+  }
+}
+
+// If some of the first changes add up to `gain`, the fewest that do have gone.
+spec fn took_shortest_run(free: [Change], left: [Change], gain: Int) -> Bool {
+  taken = free.size - left.size
+  every count in 0..=free.size {
+    if total(free[..count]) == gain { 1 <= taken <= count and left == free[taken..] }
   }
 }

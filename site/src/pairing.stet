@@ -6,6 +6,7 @@ import ./places { Place }
 import ./route
 import ./work { Work }
 
+part proofs/orders
 part proofs/pairing
 
 // Something done on the mat that a mark can stand for. All the taking away in one column is a
@@ -149,12 +150,14 @@ fn matches(work: Work, place: Place) -> matching.Matches {
 fn changes_to(work: Work, place: Place) -> List<Change> {
   claim are_real(work, place, result)
   claim matching.are_in_turn(result)
+  claim has_every_gain(result, work.moves, place)
   claim work.problem.top_digit(place) + matching.total(result) == work.mat.held(place)
 
   var changes = List<Change>()
   for trade, move in trades(work) {
     invariant matching.total(changes) == trades_made(work)[..trade].sum(made => made.gain(place))
     invariant every change in changes { change.trade < trade }
+    invariant has_every_gain(changes, trades_made(work)[..trade], place)
 
     if move.gain(place) != 0 { changes.push(Change { trade, gain: move.gain(place) }) }
   }

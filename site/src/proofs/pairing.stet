@@ -17,4 +17,52 @@ proof fn steps_add_up(work: Work, place: Place, changes: [Change]) {
 proof fn only_trades_change_a_column(moves: [Move], place: Place) {
   claim moves.filter(move => move is :split(_) | :join(_)).sum(move => move.gain(place))
     == moves.sum(move => move.gain(place))
+  claim gains(moves.filter(move => move is :split(_) | :join(_)), place) == gains(moves, place)
+}
+
+spec fn gains(moves: [Move], place: Place) -> [Int] {
+  moves.map(move => move.gain(place)).filter(gain => gain != 0)
+}
+
+spec fn has_every_gain(changes: [Change], moves: [Move], place: Place) -> Bool {
+  changes.map(change => Int(change.gain)) == gains(moves, place)
+}
+
+proof fn gains_are_counted(changes: [Change], moves: [Move], place: Place, gain: Int) {
+  require has_every_gain(changes, moves, place) and gain != 0
+  claim matching.times_gained(changes, gain) == moves.count(move => move.gain(place) == gain)
+
+  prove gains(moves, place).count(other => other == gain)
+    == moves.count(move => move.gain(place) == gain)
+}
+
+proof fn jumps_are_counted(work: Work, place: Place, numbers: [Int], level: Int, gain: Int) {
+  require numbers == work.paper.column(place).rewrites.map(number => Int(number))
+  claim matching.times_written(work.problem.top_digit(place), numbers, level, gain)
+    == range_list(0, level).count(lower => jump(work, place, lower) == gain)
+}
+
+// How many of the moves up to this moment changed the column.
+spec fn changes_by(moves: [Move], place: Place, moment: Size) -> Size {
+  gains(moves[..min(moment, moves.size)], place).size
+}
+
+proof fn changes_keep_pace(
+  changes: [Change],
+  moves: [Move],
+  place: Place,
+  earlier: Size,
+  moment: Size,
+) {
+  require has_every_gain(changes, moves, place) and earlier <= moment <= moves.size
+
+  spec count = changes_by(moves, place, moment)
+  claim changes_by(moves, place, earlier) <= count <= changes.size
+  claim matching.total(changes[..count]) == moves[..moment].sum(move => move.gain(place))
+
+  prove moves[..moment] == moves[..earlier] + moves[earlier..moment]
+  prove moves == moves[..moment] + moves[moment..]
+  prove gains(moves, place) == gains(moves[..moment], place) + gains(moves[moment..], place)
+  prove changes[..count].map(change => Int(change.gain)) == gains(moves[..moment], place)
+  prove gains(moves[..moment], place).sum() == moves[..moment].sum(move => move.gain(place))
 }
