@@ -21,6 +21,7 @@ pub fn is_done(work: Work) -> Bool {
     }
   }
 
+  // Nothing more is asked than finished blocks, a correct sum and a trade for each new number.
   claim result
     == (route.is_finished(work.problem, work.mat)
       and school.is_correct_sum(work.problem, work.paper)
@@ -33,6 +34,35 @@ pub fn is_done(work: Work) -> Bool {
     and Place.all.all(place => is_complete(work, place))
     and Place.all.all(place => pairing.unwritten(work, place).is_empty())
     and pairing.strays(work).is_empty()
+}
+
+// The blocks may have gone in any order, with any detours, and each column of the paper in an order
+// of its own. `moments` is only for the columns that were copied from the mat.
+pub proof fn correct_work_is_done(work: Work, moments: [List<Size>; 4]) {
+  require route.is_finished(work.problem, work.mat)
+  require school.is_correct_sum(work.problem, work.paper)
+  require every place: Place {
+    count = work.paper.column(place).rewrites.size
+    school.are_school_numbers(work.problem, work.paper, place, count)
+      or pairing.is_trade_by_trade(work, place, count)
+      or (moments[Int(place)].size == count
+        and pairing.was_copied(work, place, moments[Int(place)]))
+  }
+
+  claim is_done(work)
+
+  prove every place: Place {
+    pairing.paired(work, place) == work.paper.column(place).rewrites.size
+  } by {
+    count = work.paper.column(place).rewrites.size
+    if school.are_school_numbers(work.problem, work.paper, place, count) {
+      pairing.school_numbers_fit_every_finished_mat(work, place, count)
+    } else if pairing.is_trade_by_trade(work, place, count) {
+      pairing.trades_may_be_written_in_any_order(work, place, count)
+    } else {
+      pairing.numbers_copied_from_the_mat_stay_paired(work, place, moments[Int(place)])
+    }
+  }
 }
 
 // The number that someone would read under the line.

@@ -4,6 +4,7 @@ import ./matching { Change }
 import ./paper { Mark }
 import ./places { Place }
 import ./route
+import ./school
 import ./work { Work }
 
 part proofs/orders

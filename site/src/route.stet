@@ -5,6 +5,10 @@ import ./problem { Problem }
 
 // The tray has the bottom number's blocks, and each column of the mat can be written as one digit.
 pub fn is_finished(problem: Problem, mat: Mat) -> Bool {
+  claim if mat.start == problem.start {
+    result == (mat.removed == digits(problem.away) and mat.remaining == digits(problem.answer()))
+  }
+
   mat.removed == digits(problem.away) and Place.all.all(place => mat.remaining.at(place) <= 9)
 }
 

@@ -69,3 +69,24 @@ pub proof fn numbers_copied_from_the_mat_stay_paired(work: Work, place: Place, m
 
   prove matching.were_held(work.problem.top_digit(place), rewrites(work, place), changes, counts)
 }
+
+// However the mat was finished, it has the trades that the school's numbers stand for.
+pub proof fn school_numbers_fit_every_finished_mat(work: Work, place: Place, count: Int) {
+  require route.is_finished(work.problem, work.mat)
+  require school.are_school_numbers(work.problem, work.paper, place, count)
+  claim paired(work, place) >= count
+  claim work.mat.held(place) == school.last_number(work.problem, place)
+
+  route.a_finished_mat_shows_the_answer(work.problem, work.mat)
+  school.the_method_works(work.problem, place)
+  prove work.mat.held(place) == school.last_number(work.problem, place)
+  if count == 0 { return }
+  if shown(work, place, 1) == work.mat.held(place) {
+    a_true_number_is_paired(work, place, 0)
+  } else if place.larger() is some(source) {
+    a_needed_split_was_made(work, place)
+    a_needed_split_was_made(work, source)
+    trades_may_be_written_in_any_order(work, place, 1)
+    if count == 2 { a_true_number_is_paired(work, place, 1) }
+  }
+}

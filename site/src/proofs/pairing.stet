@@ -66,3 +66,25 @@ proof fn changes_keep_pace(
   prove changes[..count].map(change => Int(change.gain)) == gains(moves[..moment], place)
   prove gains(moves[..moment], place).sum() == moves[..moment].sum(move => move.gain(place))
 }
+
+// Only breaking one of a column's blocks adds to what the columns to its right are worth.
+proof fn a_needed_split_was_made(work: Work, place: Place) {
+  require route.is_finished(work.problem, work.mat) and school.gives(work.problem, place)
+  claim work.moves.has(:split(place))
+
+  if not work.moves.has(:split(place)) { nothing_moves_right(work.moves, place) }
+}
+
+proof fn nothing_moves_right(moves: [Move], place: Place) {
+  require not moves.has(:split(place))
+
+  spec ones = moves.sum(move => move.gain(:ones))
+  spec tens = moves.sum(move => move.gain(:tens))
+  spec hundreds = moves.sum(move => move.gain(:hundreds))
+  claim match place {
+    :ones => true
+    :tens => ones <= 0
+    :hundreds => ones + 10 * tens <= 0
+    :thousands => ones + 10 * tens + 100 * hundreds <= 0
+  }
+}
