@@ -87,6 +87,11 @@ pub fn Mat.after(self, move: Move) -> Mat {
   Mat { start: @start, remaining, removed }
 }
 
+pub spec fn Mat.after_all(self, moves: [Move]) -> Mat {
+  last = moves.last() else return self
+  @after_all(moves[..moves.size - 1]).after(last)
+}
+
 // Whatever was done before, a trade goes through if its blocks are on the mat.
 pub proof fn every_possible_trade_is_accepted(mat: Mat, large: Place, small: Place) {
   require large.worth == 10 * small.worth

@@ -41,9 +41,7 @@ pub fn pairs(work: Work) -> List<Pair> {
 }
 
 pub fn strays(work: Work) -> List<Mark> {
-  claim every mark: Mark {
-    result.has(mark) == (work.paper.has(mark) and not has_partner(work, mark))
-  }
+  claim every mark: Mark { result.has(mark) == is_stray(work, mark) }
 
   pairs(work).filter(pair => pair.partners.is_empty()).map(pair => pair.mark)
 }
@@ -205,6 +203,10 @@ pub spec fn has_partner(work: Work, mark: Mark) -> Bool {
     :payback(_) => false
     :answer(place) => is_answered(work, place)
   }
+}
+
+pub spec fn is_stray(work: Work, mark: Mark) -> Bool {
+  work.paper.has(mark) and not has_partner(work, mark)
 }
 
 // One trade can't be written down twice in a column.

@@ -56,10 +56,13 @@ fn nearest_source(mat: Mat, short: Place) -> Place {
 pub fn moves_to_finish(problem: Problem, mat: Mat) -> List<Move> {
   require mat.start == problem.start
   claim terminates
+  claim is_finished(problem, mat.after_all(result))
+  claim result.is_empty() == is_finished(problem, mat)
 
   var moves = List<Move>(), reached = mat
   while next_move(problem, reached) is some(move) {
     decreases distance(problem, reached)
+    invariant reached == mat.after_all(moves)
 
     moves.push(move)
     reached = reached.after(move)

@@ -1,6 +1,6 @@
 // What a teacher would call right on the paper. It's judged from the sum alone, so the claims that
 // use it share nothing with the mat or the pairing.
-import ./paper { Paper }
+import ./paper { Mark, Paper }
 import ./places { Number, Place, digits }
 import ./problem { Problem }
 
@@ -21,6 +21,19 @@ pub spec fn is_correct_column(problem: Problem, paper: Paper, place: Place) -> B
     and (column.answer == digit(answer, place) or (column.answer is none and may_be_blank))
     and not column.is_top_crossed
     and not column.is_paid_back
+}
+
+// Whether this mark, and any under it, could be part of the school's sum.
+pub spec fn is_right(problem: Problem, paper: Paper, mark: Mark) -> Bool {
+  match mark {
+    :crossing(place, level) => {
+      crossed = paper.column(place).rewrites.get(level - 1) else digit(problem.start, place)
+      are_school_numbers(problem, paper, place, level) and crossed != last_number(problem, place)
+    }
+    :rewrite(place, level) => are_school_numbers(problem, paper, place, level + 1)
+    :payback(_) => false
+    :answer(place) => paper.column(place).answer == digit(problem.start - problem.away, place)
+  }
 }
 
 // A column gives a block to its right if the columns there are worth less than is taken from them.

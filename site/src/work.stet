@@ -36,6 +36,9 @@ pub fn Work.apply(edit self, act: Act) {
     :pencil(_) => @mat == old @mat
   }
 
+  claim @moves
+    == old @moves + if act is :hand(move) and (old @mat).allows(move) { [move] } else { [] }
+
   match act {
     :hand(move) => {
       if not @mat.allows(move) { return }

@@ -1,10 +1,6 @@
 // What only the proofs of hint.stet need.
 part of hint
 
-spec fn is_stray(work: Work, mark: Mark) -> Bool {
-  work.paper.has(mark) and not pairing.has_partner(work, mark)
-}
-
 // A column has a stray just if one of these four marks is.
 spec fn has_no_stray(work: Work, place: Place) -> Bool {
   column = work.paper.column(place)

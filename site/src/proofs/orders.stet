@@ -90,3 +90,15 @@ pub proof fn school_numbers_fit_every_finished_mat(work: Work, place: Place, cou
     if count == 2 { a_true_number_is_paired(work, place, 1) }
   }
 }
+
+// So a right mark that's made early gets its partner, whichever way the blocks go from there.
+pub proof fn a_right_mark_fits_every_finished_mat(work: Work, mark: Mark) {
+  require route.is_finished(work.problem, work.mat)
+  require school.is_right(work.problem, work.paper, mark)
+  claim has_partner(work, mark)
+
+  if mark is :crossing(place, level) { school_numbers_fit_every_finished_mat(work, place, level) }
+  if mark is :rewrite(place, level) {
+    school_numbers_fit_every_finished_mat(work, place, level + 1)
+  }
+}
