@@ -1,7 +1,7 @@
 // What to do next, with the blocks or the pencil, and when there's nothing left to do.
 import ./pairing { is_stray }
-import ./paper { Mark, Stroke }
-import ./places { Place, left_to_right }
+import ./paper { Mark, Paper, Stroke }
+import ./places { Number, Place, left_to_right }
 import ./route
 import ./school
 import ./work { Act, Work }
@@ -78,12 +78,48 @@ fn is_complete(work: Work, place: Place) -> Bool {
 // Mends mistakes first, then lets the paper catch up with the blocks, and only then moves on.
 pub fn next_act(work: Work) -> Act? {
   claim if result is some(:hand(move)) { route.next_move(work.problem, work.mat) == move }
+  claim (result is none) == is_done(work)
 
-  if mistakes(work).first() is some(mark) { return :pencil(correction(work, mark)) }
+  // A pencil hint changes the paper, and agrees with the mat.
+  claim if result is some(:pencil(stroke)) { work.paper.after(stroke) != work.paper }
+  claim if result is some(:pencil(stroke)) { is_true_to_the_mat(work, stroke) }
+
+  // No hint costs the parent a mark that's right, or that has a partner.
+  claim if result is some(:pencil(stroke)) { keeps_good_marks(work, work.paper.after(stroke)) }
+
+  to_mend = mistakes(work)
+  prove if route.is_finished(work.problem, work.mat) {
+    to_mend.is_empty() == every place: Place { has_no_stray(work, place) }
+  } by {
+    strays_by_column(work, to_mend)
+  }
+
+  if to_mend.first() is some(mark) { return :pencil(correction(work, mark)) }
   move = route.next_move(work.problem, work.mat)
   is_undoing = move is some(:join(_) | :put_back(_, _))
   if not is_undoing and catching_up(work) is some(stroke) { return :pencil(stroke) }
   :hand(try move)
+}
+
+spec fn is_true_to_the_mat(work: Work, stroke: Stroke) -> Bool {
+  match stroke {
+    :cross_out(place) =>
+      pairing.shown(work, place, work.paper.column(place).rewrites.size) != work.mat.held(place)
+    :rewrite(place, _, number) => number == work.mat.held(place)
+    :answer(place, digit) =>
+      digit == work.mat.remaining.at(place) and digit == work.problem.answer_digit(place)
+    :erase(mark) => is_stray(work, mark)
+    :pay_back(_) => false
+  }
+}
+
+spec fn keeps_good_marks(work: Work, changed: Paper) -> Bool {
+  every mark: Mark {
+    is_good = school.is_right(work.problem, work.paper, mark) or pairing.has_partner(work, mark)
+    if work.paper.has(mark) and is_good {
+      changed.has(mark) and changed.number(mark) == work.paper.number(mark)
+    }
+  }
 }
 
 // The strays that finishing the mat wouldn't give a partner. The others were only written early.
@@ -133,6 +169,11 @@ fn with_mat_finished(work: Work) -> Work {
 }
 
 fn correction(work: Work, mistake: Mark) -> Stroke {
+  proved require is_stray(work, mistake) and not school.is_right(work.problem, work.paper, mistake)
+  claim work.paper.after(result) != work.paper
+  claim is_true_to_the_mat(work, result)
+  claim keeps_good_marks(work, work.paper.after(result))
+
   match mistake {
     :rewrite(place, level) if not pairing.partners(work, :crossing(place, level)).is_empty() =>
       :rewrite(place, level, work.mat.held(place))
@@ -143,15 +184,45 @@ fn correction(work: Work, mistake: Mark) -> Stroke {
 }
 
 fn catching_up(work: Work) -> Stroke? {
+  claim if result is some(stroke) { work.paper.after(stroke) != work.paper }
+  claim if result is some(stroke) { is_true_to_the_mat(work, stroke) }
+  claim if result is some(stroke) { keeps_good_marks(work, work.paper.after(stroke)) }
+  claim if route.is_finished(work.problem, work.mat)
+      and (every place: Place { has_no_stray(work, place) }) {
+    (result is none) == school.is_correct_sum(work.problem, work.paper)
+  }
+
   strays = pairing.strays(work)
-  for place in left_to_right {
+  for at, place in left_to_right {
+    invariant every passed in left_to_right[..at] {
+      if has_no_stray(work, passed) {
+        pairing.shown(work, passed, pairing.paired(work, passed)) == work.mat.held(passed)
+      }
+    }
+
     is_ahead = strays.any(mark => mark is :rewrite(_, _) and mark.column() == place)
     if is_ahead or pairing.unwritten(work, place).is_empty() { continue }
     column = work.paper.column(place)
+    prove not strays.has(:rewrite(place, pairing.paired(work, place)))
+    prove pairing.paired(work, place) == column.rewrites.size
+    prove if route.is_finished(work.problem, work.mat) {
+      not school.is_correct_column(work.problem, work.paper, place)
+    }
+
     if not column.is_top_crossed { return :cross_out(place) }
     return :rewrite(place, column.rewrites.size, work.mat.held(place))
   }
 
+  prove every place: Place {
+    if route.is_finished(work.problem, work.mat) and has_no_stray(work, place) {
+      is_complete(work, place) == school.is_correct_column(work.problem, work.paper, place)
+    }
+  } by {
+    prove pairing.shown(work, place, pairing.paired(work, place)) == work.mat.held(place)
+    only_the_digit_is_left(work, place)
+  }
+
   place = try Place.all.first_where(place => not is_complete(work, place))
+  proof an_incomplete_digit_may_be_replaced(work, place, work.mat.remaining.at(place))
   if pairing.is_settled(work, place) { :answer(place, work.mat.remaining.at(place)) } else { none }
 }

@@ -8,6 +8,10 @@ fn follow(edit work: Work, detours: Int = 0) -> List<Act> {
   var acts = List<Act>()
   while next_act(work) is some(act) {
     expect not is_done(work) and acts.size < 23 + 5 * detours
+    if act is :pencil(stroke) and stroke is not :erase(_) {
+      expect not pairing.partners(work.after([act]), work.paper.target(stroke)).is_empty()
+    }
+
     work.apply(act)
     acts.push(act)
   }

@@ -58,6 +58,15 @@ pub fn Paper.apply(edit self, stroke: Stroke) {
   }
 }
 
+// This is for claims, which can't call `apply`.
+pub fn Paper.after(self, stroke: Stroke) -> Paper {
+  claim never panics
+
+  var paper = self
+  paper.apply(stroke)
+  paper
+}
+
 // The mark that a stroke would make, change or erase.
 pub fn Paper.target(self, stroke: Stroke) -> Mark {
   match stroke {
@@ -97,6 +106,15 @@ pub spec fn Paper.has(self, mark: Mark) -> Bool {
     :rewrite(place, level) => level < @column(place).rewrites.size
     :payback(place) => @column(place).is_paid_back
     :answer(place) => @column(place).answer is not none
+  }
+}
+
+// The number that's written as this mark, if it's that kind of mark.
+pub spec fn Paper.number(self, mark: Mark) -> Number? {
+  match mark {
+    :rewrite(place, level) => @column(place).rewrites.get(level)
+    :answer(place) => @column(place).answer
+    else => none
   }
 }
 

@@ -33,7 +33,7 @@ pub fn Work.apply(edit self, act: Act) {
   claim @problem == old @problem
   claim match act {
     :hand(move) => @mat == (old @mat).after(move) and @paper == old @paper
-    :pencil(_) => @mat == old @mat
+    :pencil(stroke) => @mat == old @mat and @paper == (old @paper).after(stroke)
   }
 
   claim @moves

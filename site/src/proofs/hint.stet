@@ -23,3 +23,20 @@ proof fn strays_by_column(work: Work, strays: [Mark]) {
     }
   }
 }
+
+proof fn only_the_digit_is_left(work: Work, place: Place) {
+  require route.is_finished(work.problem, work.mat) and has_no_stray(work, place)
+  require pairing.shown(work, place, pairing.paired(work, place)) == work.mat.held(place)
+  claim is_complete(work, place) == school.is_correct_column(work.problem, work.paper, place)
+}
+
+proof fn an_incomplete_digit_may_be_replaced(work: Work, place: Place, digit: Number) {
+  require not is_complete(work, place)
+  claim if pairing.is_settled(work, place) {
+    keeps_good_marks(work, work.paper.after(:answer(place, digit)))
+  }
+
+  prove if pairing.is_settled(work, place) {
+    not school.is_right(work.problem, work.paper, :answer(place))
+  }
+}
