@@ -4,6 +4,7 @@ import ./pairing
 import ./paper { Mark }
 import ./places { Place }
 import ./route
+import ./school
 import ./work { Work }
 
 pub type Reason =
@@ -26,12 +27,24 @@ pub type Reason =
 pub data Stray { key mark: Mark, reason: Reason }
 
 pub fn strays(work: Work) -> List<Stray> {
+  // A mark gets a reason just if it has no partner.
+  claim result.map(stray => stray.mark) == pairing.strays(work)
+  claim every stray in result { is_fair(work, stray.mark, stray.reason) }
+
   mistakes = hint.mistakes(work)
   pairing.strays(work)
     .map(mark => Stray { mark, reason: reason_for(work, mark, not mistakes.has(mark)) })
 }
 
+// A child is never told that a right mark is wrong, but only that the blocks have to catch up.
+spec fn is_fair(work: Work, mark: Mark, reason: Reason) -> Bool {
+  not school.is_right(work.problem, work.paper, mark)
+    or reason is :early | :skipped_zero(_) | :not_taken | :took_too_many | :trade_to_come
+}
+
 fn reason_for(work: Work, mark: Mark, is_early: Bool) -> Reason {
+  claim if is_early and pairing.is_stray(work, mark) { is_fair(work, mark, result) }
+
   match mark {
     :crossing(place, level) | :rewrite(place, level)
       if not is_early and is_above_stray(work, place, level) => :built_on_stray
