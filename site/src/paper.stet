@@ -49,6 +49,24 @@ pub fn Paper.new() -> Paper {
 pub fn Paper.column(self, place: Place) -> read Column { @columns[Int(place)] }
 
 pub fn Paper.apply(edit self, stroke: Stroke) {
+  spec before = old self
+  spec mark = before.target(stroke)
+  claim every place: Place {
+    place == mark.column() or @column(place) == before.column(place)
+  }
+
+  // A stroke makes the mark that was meant, though a new number needs a crossing under it.
+  claim match stroke {
+    :rewrite(place, level, number) => if before.has(:crossing(place, level)) {
+      @number(mark) == number
+    } else {
+      self == before
+    }
+    :answer(_, number) => @number(mark) == number
+    :cross_out(_) | :pay_back(_) => @has(mark)
+    :erase(_) => not @has(mark)
+  }
+
   match stroke {
     :cross_out(place) => @columns[Int(place)].is_top_crossed = true
     :rewrite(place, level, number) => @columns[Int(place)].rewrite(level, number)
