@@ -85,11 +85,15 @@ pub fn partners(work: Work, mark: Mark) -> List<Step> {
 // The trades that have changed a column, and that no number above it shows yet.
 pub fn unwritten(work: Work, place: Place) -> List<Step> {
   claim every step in result { gain_by(work, step, place) != 0 }
+  claim result.sum(step => gain_by(work, step, place))
+    == work.mat.held(place) - shown(work, place, paired(work, place))
   claim result.is_empty() == (shown(work, place, paired(work, place)) == work.mat.held(place))
 
   var free = matches(work, place).free
   gain = matching.total(free)
-  steps_of(matching.take_partners(edit free, gain, :one_trade))
+  group = matching.take_partners(edit free, gain, :one_trade)
+  proof steps_add_up(work, place, group)
+  steps_of(group)
 }
 
 // An answer digit counts the blocks that are left once its column is dealt with. One that's true

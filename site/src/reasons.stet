@@ -31,6 +31,11 @@ pub fn strays(work: Work) -> List<Stray> {
   claim result.map(stray => stray.mark) == pairing.strays(work)
   claim every stray in result { is_fair(work, stray.mark, stray.reason) }
 
+  // A mistake is never passed off as early.
+  claim every stray in result {
+    if stray.reason is :early | :skipped_zero(_) { not hint.mistakes(work).has(stray.mark) }
+  }
+
   mistakes = hint.mistakes(work)
   pairing.strays(work)
     .map(mark => Stray { mark, reason: reason_for(work, mark, not mistakes.has(mark)) })
