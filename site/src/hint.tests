@@ -102,6 +102,18 @@ test "a needless trade is undone and not written down" {
   expect next_act(moved(58, 23, [:split(:tens)])) == Act.hand(:join(:ones))
 }
 
+test "extra blocks go back before a trade is written down, since it may have been needless" {
+  expect next_act(moved(58, 23, [:split(:tens), :remove(:ones, 9)]))
+    == Act.hand(:put_back(:ones, 6))
+}
+
+test "only a zero at the front of the answer may be left out" {
+  work = moved(315, 10, [:remove(:tens, 1)])
+    .after([:pencil(:answer(:hundreds, 3)), :pencil(:answer(:ones, 5))])
+  expect next_act(work) == Act.pencil(:answer(:tens, 0))
+  expect next_act(moved(7, 7, [:remove(:ones, 7)])) == Act.pencil(:answer(:ones, 0))
+}
+
 test "the right answer isn't the end while a trade is unwritten" {
   work = moved(52, 47, [:split(:tens), :remove(:ones, 7), :remove(:tens, 4)])
     .after([:pencil(:answer(:ones, 5))])

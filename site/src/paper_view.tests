@@ -8,6 +8,26 @@ test "the paper sets the sum out in columns" {
   expect tab.texts(css(".bottom .figure")) == ["1", "2", "7"]
 }
 
+test "a round bottom number shows all its digits, and no zero in front" {
+  tab = open_tab("/?sum=1000-100")
+  expect tab.texts(css(".tops .figure")) == ["1", "0", "0", "0"]
+  expect tab.texts(css(".bottom .figure")) == ["1", "0", "0"]
+}
+
+test "a 0 can become 10 and then 9 before either trade is made" {
+  tab = open_tab("/?sum=403-168")
+  for (before, after) in [("0", "10"), ("10", "9")] {
+    tab.click("Cross out {before} tens")
+    tab.type("New number of tens", after)
+    tab.press("enter")
+  }
+
+  expect tab.texts(css("#written-tens .tag")) == ["?", "?"]
+  tab.click("Break 1 hundred")
+  tab.click("Break 1 ten")
+  expect tab.texts(css("#written-tens .tag")) == ["A", "B"]
+}
+
 test "a rewrite gets its trade's letter, whichever comes first" {
   tab = open_tab("/?sum=342-127")
   tab.click("Cross out 4 tens")
