@@ -15,7 +15,7 @@ proof fn strays_by_column(work: Work, strays: [Mark]) {
   claim strays.is_empty() == every place: Place { has_no_stray(work, place) }
 
   if strays.first() is some(mark) {
-    prove strays.has(mark)
+    // A stray's own column is the one that fails.
     prove not has_no_stray(work, mark.column())
   } else {
     prove every place: Place { has_no_stray(work, place) } by {

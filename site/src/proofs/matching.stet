@@ -21,7 +21,5 @@ proof fn a_run_ends_in_time(
   claim left.size < free.size and is_used_up_to(changes, left, moment)
 
   used = changes.size - free.size
-  prove changes == changes[..used] + free
   prove changes[..moment] == changes[..used] + free[..moment - used]
-  prove total(free[..moment - used]) == gain
 }

@@ -36,7 +36,6 @@ pub proof fn trades_may_be_written_in_any_order(work: Work, place: Place, count:
         < matching.times_gained(changes, gain)
   } by {
     gains_are_counted(changes, work.moves, place, jump(work, place, level))
-    jumps_are_counted(work, place, numbers, level, jump(work, place, level))
   }
 
   prove matching.are_single_trades(printed, numbers, changes, count)
@@ -82,11 +81,15 @@ pub proof fn school_numbers_fit_every_finished_mat(work: Work, place: Place, cou
   prove work.mat.held(place) == school.last_number(work.problem, place)
   if count == 0 { return }
   if shown(work, place, 1) == work.mat.held(place) {
+    // The column went straight to its last number.
     a_true_number_is_paired(work, place, 0)
   } else if place.larger() is some(source) {
+    // The first number shows one of two trades, and no mat is finished without both.
     a_needed_split_was_made(work, place)
     a_needed_split_was_made(work, source)
     trades_may_be_written_in_any_order(work, place, 1)
+
+    // The second is what the column holds.
     if count == 2 { a_true_number_is_paired(work, place, 1) }
   }
 }

@@ -31,15 +31,6 @@ spec fn has_every_gain(changes: [Change], moves: [Move], place: Place) -> Bool {
 proof fn gains_are_counted(changes: [Change], moves: [Move], place: Place, gain: Int) {
   require has_every_gain(changes, moves, place) and gain != 0
   claim matching.times_gained(changes, gain) == moves.count(move => move.gain(place) == gain)
-
-  prove gains(moves, place).count(other => other == gain)
-    == moves.count(move => move.gain(place) == gain)
-}
-
-proof fn jumps_are_counted(work: Work, place: Place, numbers: [Int], level: Int, gain: Int) {
-  require numbers == work.paper.column(place).rewrites.map(number => Int(number))
-  claim matching.times_written(work.problem.top_digit(place), numbers, level, gain)
-    == range_list(0, level).count(lower => jump(work, place, lower) == gain)
 }
 
 // How many of the moves up to this moment changed the column.
@@ -60,10 +51,7 @@ proof fn changes_keep_pace(
   claim changes_by(moves, place, earlier) <= count <= changes.size
   claim matching.total(changes[..count]) == moves[..moment].sum(move => move.gain(place))
 
-  prove moves[..moment] == moves[..earlier] + moves[earlier..moment]
   prove moves == moves[..moment] + moves[moment..]
-  prove gains(moves, place) == gains(moves[..moment], place) + gains(moves[moment..], place)
-  prove changes[..count].map(change => Int(change.gain)) == gains(moves[..moment], place)
   prove gains(moves[..moment], place).sum() == moves[..moment].sum(move => move.gain(place))
 }
 
