@@ -34,28 +34,56 @@ Chromium.
 - From any unfinished mat, including one with zeros, needless trades or too much taken, there's a
   next move to hint at. It's possible on that mat, and following such moves always finishes it
   (route.stet). A hint about blocks is always that move (hint.stet).
-- Within a column, no trade is the partner of two rewritten numbers, and a number's partners change
-  the column by just as much as the number changed. A changed number that's what the column now
-  holds gets a partner, if those under it have one (matching.stet). Gathering a column's trades and
-  numbers for this is only tested.
-- An answer digit is accepted only if it's right, and a sum is done only if its written answer is
-  right (pairing.stet, hint.stet).
+- A mark above a column is only paired with trades that were made and that changed that column. A
+  number's partners change the column by just as much as the number changed, and no trade is the
+  partner of two numbers in one column (pairing.stet).
+- A crossing-out shares the partners of the number that replaced it. If there's no such number with
+  a partner, it gets one just if the numbers under it have theirs and the one that it crosses out
+  isn't what the column holds. An answer digit has a partner just if it's right and its column's
+  blocks are as they will be at the end (pairing.stet).
+- A sum is done just if the mat is finished, the paper is a correct column sum, and each new number
+  has a partner. Its answer is then right, and its top numbers are what the columns hold (hint.stet).
+- A correct column sum beside a finished mat is done, whatever order the blocks took and with any
+  detours, if each column is written in one of these ways (hint.stet, proofs/orders.stet):
+  - as a school writes it, with either of its two trades first, or both at once;
+  - one number to a trade, with the trades in any order;
+  - with numbers that the column held, in the order in which it held them.
+- A mark that belongs in the school's sum may come before its move. It's never counted as a mistake,
+  the reason given for it is only that the blocks have to catch up, and it has a partner however the
+  mat is finished (hint.stet, reasons.stet, proofs/orders.stet). school.stet says which marks those
+  are, from the sum alone.
+- There's a hint just if the sum isn't done. A pencil hint changes the paper. It writes only what
+  the column holds or the right answer digit, crosses out only a number that the column doesn't
+  hold, and never erases or changes a mark that has a partner or belongs in the school's sum
+  (hint.stet).
+- A mark is given a reason just if it has no partner, and a mistake is never called early
+  (reasons.stet). A stroke makes or erases its own mark, and leaves the other columns alone
+  (paper.stet).
 
-The proofs are about calls that return, and assume that adding up the blocks doesn't overflow.
+The proofs are about calls that return, and assume that adding up the blocks doesn't overflow. They
+stop at the functions that the views call, so none says what's drawn or which move a control makes.
 
 ### Only tested
 
-- Hints about the pencil, and that following all the hints ends in a correct column sum from
-  wherever the work was left. This is tried on generated wanderings.
-- The pairing of crossings-out, that each mark has a partner or an explanation, which explanation is
-  chosen, and all the wording.
-- Everything that's drawn, and dragging, Undo, links and saving.
+- That following all the hints, pencil ones included, comes to an end, and that a mark made on a
+  hint has a partner at once. Both are tried on generated wanderings.
+- The order of the hints, which reason a wrong mark gets, and all the wording.
+- The list of moves and their marks, everything that's drawn, and dragging, Undo, links and saving.
+
+### Checked as it runs
+
+- A sum that's typed, linked to or read from storage is within the limits below.
+- "Another like it" draws sums until it has a different one of the same kind. That it finds one is
+  only tested.
 
 ### Where the brief was silent
 
 - Sums start at up to 9,999, and take away from 1 up to the starting number.
 - A trade is between neighboring columns, so crossing a zero takes two. On paper, that 0 may become
-  10 and then 9, or 9 at once. A mark may come before its move or after it.
+  10 and then 9, or 9 at once. A mark may come before its move or after it, but one for a trade that
+  the sum doesn't need counts as a mistake until that trade is made.
+- One number may stand for several trades, if they're the next ones that its column hasn't shown.
+  So a column that both reorders its trades and merges needless ones may be refused.
 - A top number is rewritten whole, as 12, where some schools put a little 1 before the 2.
 - Tapping a bottom digit adds the little 1 of "borrow and pay back". It never has a partner, and the
   page says why.
@@ -75,6 +103,7 @@ It's all in site/src.
 | Part | Files |
 |-|-|
 | Rules | places, problem, mat, paper, work, route, matching, pairing, hint, lessons, drops, layout, shelf |
+| Only for proofs | school, and those in proofs/ |
 | Words | reasons, story, coach |
 | State | session, carrying |
 | Views | app, toolbar, chooser, guide, modal, blocks, tags, and those that end in _view |
