@@ -47,7 +47,7 @@ Chromium.
   detours, if each column is written in one of these ways (hint.stet, proofs/orders.stet):
   - as a school writes it, with either of its two trades first, or both at once;
   - one number to a trade, with the trades in any order;
-  - with numbers that the column held, in the order in which it held them.
+  - with numbers that the column held, in that order, each differing from the one under it.
 - A mark that belongs in the school's sum may come before its move. It's never counted as a mistake,
   the reason given for it is only that the blocks have to catch up, and it has a partner however the
   mat is finished (hint.stet, reasons.stet, proofs/orders.stet). school.stet says which marks those
@@ -57,8 +57,8 @@ Chromium.
   hold, and never erases or changes a mark that has a partner or belongs in the school's sum
   (hint.stet).
 - A mark is given a reason just if it has no partner, and a mistake is never called early
-  (reasons.stet). A stroke makes or erases its own mark, and leaves the other columns alone
-  (paper.stet).
+  (reasons.stet). A stroke leaves the other columns alone, and makes or erases its own mark, unless
+  it's a new number with no crossing-out under it (paper.stet).
 
 The proofs are about calls that return, and assume that adding up the blocks doesn't overflow. They
 stop at the functions that the views call, so none says what's drawn or which move a control makes.
