@@ -51,6 +51,22 @@ test "a trade that's joined back may be written down or left out" {
   expect unwritten(work.after(rewriting(:tens, [4])), :tens) == [Step.trade(1)]
 }
 
+test "a join doesn't explain a number until the break that it undid is written" {
+  work = moved(52, 27, [:split(:tens), :join(:ones), :split(:tens)])
+  expect strays(work.after(rewriting(:tens, [6]))) == [Mark.rewrite(:tens, 0)]
+}
+
+test "one ten that's broken, joined and broken again isn't two tens" {
+  work = moved(12, 5, [:split(:tens), :join(:ones), :split(:tens)])
+  expect strays(work.after(rewriting(:ones, [12, 22]))).has(:rewrite(:ones, 1))
+}
+
+test "two broken tens may be written as one number, whenever the hundred was broken" {
+  var moves = List.filled(2, Move.split(:tens))
+  moves.insert(each(0..3), :split(:hundreds))
+  expect strays(moved(532, 278, moves).after(rewriting(:tens, [1, 11]))).is_empty()
+}
+
 test "a true number keeps its partners when a later trade would also explain the one under it" {
   hundred = Move.split(:hundreds)
   work = moved(403, 168, [hundred] + List.filled(9, Move.split(:tens)) + [hundred, hundred])
