@@ -213,6 +213,12 @@ pub spec fn is_stray(work: Work, mark: Mark) -> Bool {
   work.paper.has(mark) and not has_partner(work, mark)
 }
 
+// Trading never adds to what the mat is worth, so no number that says it did has a partner.
+pub proof fn no_number_is_worth_more_than_the_start(work: Work, place: Place, level: Size) {
+  require has_partner(work, :rewrite(place, level))
+  claim shown(work, place, level + 1) * place.worth <= work.problem.start
+}
+
 // One trade can't be written down twice in a column.
 pub proof fn no_trade_is_written_twice(
   work: Work,

@@ -1,3 +1,5 @@
+import ./mat { Mat }
+import ./places { Number }
 import ./samples { moved, rewriting }
 
 test "each mark of a trade across a zero is paired with its own trade" {
@@ -100,6 +102,71 @@ test "a number that was copied from the mat never loses its partner" (sprees: [S
     }
 
     expect strays(work).is_empty()
+  }
+}
+
+// What a column must hold, if those to its left are as on one mat, and those to its right as on
+// another. It's whatever is left of the starting number.
+fn held_between(left: Mat, right: Mat, place: Place) -> Int {
+  elsewhere = Place.all.sum(other => {
+    mat = if other.worth > place.worth { left } else { right }
+    if other == place { 0 } else { mat.held(other) * other.worth }
+  })
+
+  (left.start - elsewhere) / place.worth
+}
+
+// A slow model of how many numbers have partners. It tries every two of the mats for each number,
+// and never goes back to an earlier one on either side.
+fn count_possible(mats: [Mat], place: Place, numbers: [Number]) -> Int {
+  var reached: List<(Int, Int)> = [(0, 0)]
+  for level, number in numbers {
+    var next = List<(Int, Int)>()
+    for left in 0..mats.size {
+      for right in 0..mats.size {
+        if held_between(mats[left], mats[right], place) != number { continue }
+        if reached.any(earlier => earlier.0 <= left and earlier.1 <= right) {
+          next.push((left, right))
+        }
+      }
+    }
+
+    under: Int = numbers.get(level - 1) else mats[0].held(place)
+    if next.is_empty() or number == under { return level }
+    reached = next
+  }
+
+  numbers.size
+}
+
+// How many mats further on each side of a column is, when its next number is written.
+type Stride = Int where -1 <= it <= 4
+
+test "a number has a partner just if the blocks on its two sides could have left it" (
+  trades: [(Place, Bool); 24],
+  strides: [(Stride, Stride); 5],
+) {
+  var work = moved(3120, 1457, [])
+  var mats: List<Mat> = [work.mat]
+  for (place, is_split) in trades {
+    work.apply(:hand(if is_split { :split(place) } else { :join(place) }))
+    if mats.last() != work.mat { mats.push(work.mat) }
+  }
+
+  for place in Place.all {
+    var numbers = List<Number>(), left = 0, right = 0
+    for stride in strides {
+      left = (left + stride.0).clamp(0, mats.size - 1)
+      right = (right + stride.1).clamp(0, mats.size - 1)
+      held = held_between(mats[left], mats[right], place)
+      for slip in [-10, -1, 0, 1, 10] {
+        tried: List<Number> = numbers + [(held + slip).abs()]
+        unpaired = strays(work.after(rewriting(place, tried))).count(mark => mark is :rewrite(_, _))
+        expect tried.size - unpaired == count_possible(mats, place, tried)
+      }
+
+      if held >= 0 and held != (numbers.last() else mats[0].held(place)) { numbers.push(held) }
+    }
   }
 }
 
