@@ -34,6 +34,9 @@ Chromium.
 - From any unfinished mat, including one with zeros, needless trades or too much taken, there's a
   next move to hint at. It's possible on that mat, and following such moves always finishes it
   (route.stet). A hint about blocks is always that move (hint.stet).
+- A column's new numbers have partners just as far up as the blocks could have gone that way. That
+  means taking its trades with each neighbor in the order they were made, with either neighbor
+  ahead. No number with a partner is worth more than the starting number (pairing.stet).
 - A mark above a column is only paired with trades that were made and that changed that column. A
   number's partners change the column by just as much as the number changed, and no trade is the
   partner of two numbers in one column (pairing.stet).
@@ -46,7 +49,7 @@ Chromium.
 - A correct column sum beside a finished mat is done, whatever order the blocks took and with any
   detours, if each column is written in one of these ways (hint.stet, proofs/orders.stet):
   - as a school writes it, with either of its two trades first, or both at once;
-  - one number to a trade, with the trades in any order;
+  - in any way that the blocks could have gone, with one trade or several to a number;
   - with numbers that the column held, in that order, each differing from the one under it.
 - A mark that belongs in the school's sum may come before its move. It's never counted as a mistake,
   the reason given for it is only that the blocks have to catch up, and it has a partner however the
@@ -82,8 +85,8 @@ stop at the functions that the views call, so none says what's drawn or which mo
 - A trade is between neighboring columns, so crossing a zero takes two. On paper, that 0 may become
   10 and then 9, or 9 at once. A mark may come before its move or after it, but one for a trade that
   the sum doesn't need counts as a mistake until that trade is made.
-- One number may stand for several trades, if they're the next ones that its column hasn't shown.
-  So a column that both reorders its trades and merges needless ones may be refused.
+- One number may stand for several trades. Trades between the same two columns keep their order on
+  paper, so a ten that was broken, joined and broken again can't be written as two broken tens.
 - A top number is rewritten whole, as 12, where some schools put a little 1 before the 2.
 - Tapping a bottom digit adds the little 1 of "borrow and pay back". It never has a partner, and the
   page says why.

@@ -1,4 +1,5 @@
 // What to do next, with the blocks or the pencil, and when there's nothing left to do.
+import ./matching { Stage }
 import ./pairing { is_stray }
 import ./paper { Mark, Paper, Stroke }
 import ./places { Number, Place, left_to_right }
@@ -37,14 +38,15 @@ pub fn is_done(work: Work) -> Bool {
 }
 
 // The blocks may have gone in any order, with any detours, and each column of the paper in an order
-// of its own. `moments` is only for the columns that were copied from the mat.
-pub proof fn correct_work_is_done(work: Work, moments: [List<Size>; 4]) {
+// of its own. `stages` and `moments` are only for the columns that aren't written the school's way.
+pub proof fn correct_work_is_done(work: Work, stages: [List<Stage>; 4], moments: [List<Size>; 4]) {
   require route.is_finished(work.problem, work.mat)
   require school.is_correct_sum(work.problem, work.paper)
   require every place: Place {
     count = work.paper.column(place).rewrites.size
     school.are_school_numbers(work.problem, work.paper, place, count)
-      or pairing.is_trade_by_trade(work, place, count)
+      or (stages[Int(place)].size == count
+        and pairing.follows_the_mat(work, place, stages[Int(place)]))
       or (moments[Int(place)].size == count
         and pairing.was_copied(work, place, moments[Int(place)]))
   }
@@ -57,9 +59,7 @@ pub proof fn correct_work_is_done(work: Work, moments: [List<Size>; 4]) {
     count = work.paper.column(place).rewrites.size
     if school.are_school_numbers(work.problem, work.paper, place, count) {
       pairing.school_numbers_fit_every_finished_mat(work, place, count)
-    } else if pairing.is_trade_by_trade(work, place, count) {
-      pairing.trades_may_be_written_in_any_order(work, place, count)
-    } else {
+    } else if pairing.was_copied(work, place, moments[Int(place)]) {
       pairing.numbers_copied_from_the_mat_stay_paired(work, place, moments[Int(place)])
     }
   }
@@ -173,6 +173,15 @@ fn correction(work: Work, mistake: Mark) -> Stroke {
   claim work.paper.after(result) != work.paper
   claim is_true_to_the_mat(work, result)
   claim keeps_good_marks(work, work.paper.after(result))
+
+  prove if mistake is :rewrite(place, level)
+      and pairing.has_partner(work, :crossing(place, level)) {
+    work.paper.number(mistake) != work.mat.held(place)
+  } by {
+    if mistake is :rewrite(place, level) and work.paper.number(mistake) == work.mat.held(place) {
+      pairing.a_true_number_is_paired(work, place, level)
+    }
+  }
 
   match mistake {
     :rewrite(place, level) if not pairing.partners(work, :crossing(place, level)).is_empty() =>

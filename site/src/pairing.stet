@@ -1,6 +1,6 @@
 // Pairs each mark on the paper with what was done on the mat.
 import ./mat { Move }
-import ./matching { Change }
+import ./matching { History, Stage, stage_at }
 import ./paper { Mark }
 import ./places { Place }
 import ./route
@@ -35,9 +35,17 @@ pub fn pairs(work: Work) -> List<Pair> {
     }
   }
 
-  Place.all
-    .flat_map(place => work.paper.marks(place))
-    .map(mark => Pair { mark, partners: partners(work, mark) })
+  Place.all.flat_map(place => pairs_in(work, place))
+}
+
+// The column is read once for all its marks, which keeps a long one quick.
+fn pairs_in(work: Work, place: Place) -> List<Pair> {
+  claim result.map(pair => pair.mark) == work.paper.marks(place)
+  claim every pair in result { pair.partners == partners(work, pair.mark) }
+  claim every pair in result { pair.partners.is_empty() == not has_partner(work, pair.mark) }
+
+  stages = reading(work, place)
+  work.paper.marks(place).map(mark => Pair { mark, partners: partners_at(work, mark, stages) })
 }
 
 pub fn strays(work: Work) -> List<Mark> {
@@ -65,16 +73,22 @@ pub fn partners(work: Work, mark: Mark) -> List<Step> {
     if is_answered(work, place) { result == [Step.taking(place)] } else { result.is_empty() }
   }
 
+  partners_at(work, mark, reading(work, mark.column()))
+}
+
+fn partners_at(work: Work, mark: Mark, stages: [Stage]) -> List<Step> {
+  proved require follows_the_mat(work, mark.column(), stages)
+  proved require stages.size == paired(work, mark.column())
+  claim result.is_empty() == not has_partner(work, mark)
+
   match mark {
     :crossing(place, level) | :rewrite(place, level) => {
-      found = matches(work, place)
-      if found.partners.get(level) is some(group) {
-        proof steps_add_up(work, place, group)
-        return steps_of(group)
+      if stages.get(level) is some(stage) {
+        return steps_between(work, place, stage_at(stages, level), stage)
       }
 
       // A crossing is right as soon as its number is out of date, whatever is written above it.
-      if mark is :crossing(_, _) and level == found.partners.size { return unwritten(work, place) }
+      if mark is :crossing(_, _) and level == stages.size { return unwritten(work, place) }
       []
     }
     :payback(_) => []
@@ -89,11 +103,15 @@ pub fn unwritten(work: Work, place: Place) -> List<Step> {
     == work.mat.held(place) - shown(work, place, paired(work, place))
   claim result.is_empty() == (shown(work, place, paired(work, place)) == work.mat.held(place))
 
-  var free = matches(work, place).free
-  gain = matching.total(free)
-  group = matching.take_partners(edit free, gain, :one_trade)
-  proof steps_add_up(work, place, group)
-  steps_of(group)
+  proof the_last_stage_is_the_mat(work, place)
+  stages = reading(work, place)
+  if number_at(work, place, stages.size) == work.mat.held(place) { return [] }
+
+  // These are the partners that the true number will have, so a detour at the end is left out.
+  (column, made, from) = (history(work, place), trades(work).size, matching.end(stages))
+  to = column.first_stage(from, column.left[made], column.right[made])
+    else panic("the paper is never beyond the last trade")
+  steps_between(work, place, from, to)
 }
 
 // An answer digit counts the blocks that are left once its column is dealt with. One that's true
@@ -130,50 +148,88 @@ pub fn number_at(work: Work, place: Place, level: Int) -> Int {
   matching.number_at(work.problem.top_digit(place), rewrites(work, place), level)
 }
 
-fn matches(work: Work, place: Place) -> matching.Matches {
-  claim result.partners.size <= work.paper.column(place).rewrites.size
-  claim every level, group in result.partners {
-    not group.is_empty()
-      and are_real(work, place, group)
-      and matching.total(group) == shown(work, place, level + 1) - shown(work, place, level)
-  }
+// A stage for each of a column's new numbers, up to the first that the blocks can't explain.
+fn reading(work: Work, place: Place) -> List<Stage> {
+  claim follows_the_mat(work, place, result)
+  claim result.size == paired(work, place)
 
-  claim are_real(work, place, result.free)
-  claim matching.are_disjoint(result.partners)
-  claim shown(work, place, result.partners.size) + matching.total(result.free)
-    == work.mat.held(place)
-
-  matching.match_numbers(
-    work.problem.top_digit(place),
-    rewrites(work, place),
-    changes_to(work, place),
-  )
+  history(work, place).longest_reading(rewrites(work, place))
 }
 
-fn changes_to(work: Work, place: Place) -> List<Change> {
-  claim are_real(work, place, result)
-  claim matching.are_in_turn(result)
-  claim has_every_gain(result, work.moves, place)
-  claim work.problem.top_digit(place) + matching.total(result) == work.mat.held(place)
+fn history(work: Work, place: Place) -> History {
+  History {
+    printed: work.problem.top_digit(place),
+    left: running_gains(trades(work), place, :left),
+    right: running_gains(trades(work), place, :right),
+  }
+}
 
-  var changes = List<Change>()
-  for trade, move in trades(work) {
-    invariant matching.total(changes) == trades_made(work)[..trade].sum(made => made.gain(place))
-    invariant every change in changes { change.trade < trade }
-    invariant has_every_gain(changes, trades_made(work)[..trade], place)
+type Side = left | right
 
-    if move.gain(place) != 0 { changes.push(Change { trade, gain: move.gain(place) }) }
+// A column trades ten of its blocks at a time with the column on its left, and one with the right.
+fn gain_from(move: Move, place: Place, side: Side) -> Int {
+  if (move.gain(place).abs() == 10) == (side == :left) { move.gain(place) } else { 0 }
+}
+
+fn running_gains(made: [Move], place: Place, side: Side) -> List<Int> {
+  claim result.size == made.size + 1
+  claim every count, gain in result { gain == gained(made[..count], place, side) }
+
+  var gains: List<Int> = [0]
+  for at, move in made {
+    invariant gains.size == at + 1
+    invariant every count, gain in gains { gain == gained(made[..count], place, side) }
+
+    gains.push(gains[at] + gain_from(move, place, side))
   }
 
-  proof only_trades_change_a_column(work.moves, place)
-  changes
+  gains
+}
+
+fn steps_between(work: Work, place: Place, from: Stage, to: Stage) -> List<Step> {
+  proved require from.leads_to(to) and to.leads_to(last_stage(work))
+  claim result.sum(step => gain_by(work, step, place))
+    == held_at(work, place, to) - held_at(work, place, from)
+  claim every step in result {
+    gain_by(work, step, place) != 0
+      and is_shown_by(work, place, step, to)
+      and not is_shown_by(work, place, step, from)
+  }
+
+  made = trades(work)
+  left = lasting(made, place, :left, from.left, to.left)
+  right = lasting(made, place, :right, from.right, to.right)
+  (left + right).sorted().map(at => Step.trade(at))
+}
+
+// The positions of the trades on one side of a column, without any two that cancel each other.
+fn lasting(made: [Move], place: Place, side: Side, from: Size, to: Size) -> List<Int> {
+  proved require from <= to <= made.size
+  claim every at in result { from <= at < to and gain_from(made[at], place, side) != 0 }
+  claim result.sum(at => gain_at(made, at, place))
+    == gained(made[..to], place, side) - gained(made[..from], place, side)
+
+  var kept = List<Int>()
+  for at in from..to {
+    invariant every earlier in kept {
+      from <= earlier < at and gain_from(made[earlier], place, side) != 0
+    }
+
+    invariant kept.sum(earlier => gain_at(made, earlier, place))
+      == gained(made[..at], place, side) - gained(made[..from], place, side)
+
+    gain = gain_from(made[at], place, side)
+    if gain == 0 { continue }
+    is_undoing = kept.last() is some(last) and made[last].gain(place) == -gain
+    if is_undoing { _ = kept.pop() } else { kept.push(at) }
+  }
+
+  kept
 }
 
 fn rewrites(work: Work, place: Place) -> List<Int> {
   work.paper.column(place).rewrites.map(number => Int(number))
 }
-
-fn steps_of(changes: [Change]) -> List<Step> { changes.map(change => Step.trade(change.trade)) }
 
 spec fn trades_made(work: Work) -> [Move] {
   work.moves.filter(move => move is :split(_) | :join(_))
@@ -189,13 +245,64 @@ pub spec fn shown(work: Work, place: Place, level: Int) -> Int {
   work.paper.column(place).rewrites.get(level - 1) else work.problem.top_digit(place)
 }
 
-// How many of a column's new numbers have partners. They're always the lowest ones.
+spec fn gained(moves: [Move], place: Place, side: Side) -> Int {
+  moves.sum(move => gain_from(move, place, side))
+}
+
+// What a column would hold, if its trading on each side had got only as far as this stage.
+spec fn held_at(work: Work, place: Place, stage: Stage) -> Int {
+  made = trades_made(work)
+  work.problem.top_digit(place)
+    + gained(made[..min(stage.left, made.size)], place, :left)
+    + gained(made[..min(stage.right, made.size)], place, :right)
+}
+
+spec fn last_stage(work: Work) -> Stage {
+  Stage { left: trades_made(work).size, right: trades_made(work).size }
+}
+
+// Each of the lowest new numbers differs from the one under it, and is what the column would hold
+// at a stage that's further on.
+pub spec fn follows_the_mat(work: Work, place: Place, stages: [Stage]) -> Bool {
+  stages.size <= work.paper.column(place).rewrites.size and every level, stage in stages {
+    stage_at(stages, level).leads_to(stage)
+      and stage.leads_to(last_stage(work))
+      and shown(work, place, level + 1) == held_at(work, place, stage)
+      and shown(work, place, level + 1) != shown(work, place, level)
+  }
+}
+
+// How many of a column's new numbers have partners. They're the lowest ones, as far up as the
+// blocks could have gone as they say.
 pub spec fn paired(work: Work, place: Place) -> Int {
   opaque
 
   claim 0 <= result <= work.paper.column(place).rewrites.size
+  claim are_possible(work, place, result)
+  claim every stages: List<Stage> {
+    if follows_the_mat(work, place, stages) { stages.size <= result }
+  }
 
-  matches(work, place).partners.size
+  most_possible(work, place, work.paper.column(place).rewrites.size)
+}
+
+spec fn are_possible(work: Work, place: Place, count: Int) -> Bool {
+  any stages: List<Stage> {
+    follows_the_mat(work, place, stages) and stages.size == count
+  }
+}
+
+spec fn most_possible(work: Work, place: Place, limit: Size) -> Size {
+  claim result <= limit and are_possible(work, place, result) by {
+    prove follows_the_mat(work, place, [])
+  }
+
+  claim every count in 0..=limit {
+    if are_possible(work, place, count) { count <= result }
+  }
+
+  if limit == 0 or are_possible(work, place, limit) { return limit }
+  most_possible(work, place, limit - 1)
 }
 
 // The highest true number may be crossed out just if the column no longer holds that many.
@@ -217,6 +324,15 @@ pub spec fn is_stray(work: Work, mark: Mark) -> Bool {
 pub proof fn no_number_is_worth_more_than_the_start(work: Work, place: Place, level: Size) {
   require has_partner(work, :rewrite(place, level))
   claim shown(work, place, level + 1) * place.worth <= work.problem.start
+
+  prove every stage: Stage {
+    if stage.leads_to(last_stage(work)) {
+      held_at(work, place, stage) * place.worth <= work.problem.start
+    }
+  } by {
+    a_side_gives_only_what_it_has(work, place, stage.left)
+    a_side_gives_only_what_it_has(work, place, stage.right)
+  }
 }
 
 // One trade can't be written down twice in a column.
@@ -230,6 +346,9 @@ pub proof fn no_trade_is_written_twice(
   require lower < upper
   claim not (partners(work, :rewrite(place, lower)).has(step)
     and partners(work, :rewrite(place, upper)).has(step))
+
+  stages = reading(work, place)
+  if upper < stages.size { stages_only_advance(work, place, stages, lower + 1, upper) }
 }
 
 // A crossing has the same partners as the number that replaced it.

@@ -69,6 +69,24 @@ test "two broken tens may be written as one number, whenever the hundred was bro
   expect strays(moved(532, 278, moves).after(rewriting(:tens, [1, 11]))).is_empty()
 }
 
+test "a mark's partners leave out a detour, and don't change when one is taken later" {
+  (split, join) = (Move.split(:tens), Move.join(:ones))
+  for acts in [rewriting(:tens, [4])[..1], rewriting(:tens, [4])[..]] {
+    expect partners(moved(52, 27, [split, join, split]).after(acts), :crossing(:tens, 0))
+      == [Step.trade(0)]
+  }
+
+  twice = moved(52, 27, [split, join, split, split]).after(rewriting(:tens, [4, 3]))
+  expect partners(twice, :rewrite(:tens, 1)) == [Step.trade(3)]
+}
+
+test "a number that two stories explain is read by the one that the next number needs" {
+  hundred = Move.split(:hundreds)
+  work = moved(403, 168, [hundred, :join(:tens), hundred] + List.filled(10, Move.split(:tens)))
+  expect partners(work.after(rewriting(:tens, [10, 0])), :rewrite(:tens, 1)) == [Step.trade(1)]
+  expect strays(work.after(rewriting(:tens, [10, 0, 10, 0]))).is_empty()
+}
+
 test "a true number keeps its partners when a later trade would also explain the one under it" {
   hundred = Move.split(:hundreds)
   work = moved(403, 168, [hundred] + List.filled(9, Move.split(:tens)) + [hundred, hundred])

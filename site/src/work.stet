@@ -18,6 +18,34 @@ pub type Work {
   claim every place: Place {
     @mat.held(place) == @problem.top_digit(place) + @moves.sum(move => move.gain(place))
   }
+  claim were_possible(@problem, @moves.filter(move => move is :split(_) | :join(_)))
+
+// No trade went past the edge of the mat, or left a column with fewer blocks than none.
+spec fn were_possible(problem: Problem, trades: [Move]) -> Bool {
+  trades.all(trade => trade is not :split(:ones) | :join(:thousands))
+    and every count in 0..=trades.size {
+      every place: Place {
+        problem.top_digit(place) + trades[..count].sum(move => move.gain(place)) >= 0
+      }
+    }
+}
+
+proof fn a_move_keeps_them_possible(problem: Problem, moves: [Move], next: Move) {
+  spec trades = moves.filter(move => move is :split(_) | :join(_))
+
+  require were_possible(problem, trades)
+
+  claim if next is not :split(:ones) | :join(:thousands)
+      and (every place: Place {
+        problem.top_digit(place) + moves.sum(move => move.gain(place)) + next.gain(place) >= 0
+      }) {
+    were_possible(problem, trades + [next])
+  }
+
+  prove every place: Place {
+    trades.sum(move => move.gain(place)) == moves.sum(move => move.gain(place))
+  }
+}
 
 pub fn Work.new(problem: Problem) -> Work {
   Work { problem, mat: Mat(problem.start), paper: Paper(), moves: [] }
@@ -42,6 +70,7 @@ pub fn Work.apply(edit self, act: Act) {
   match act {
     :hand(move) => {
       if not @mat.allows(move) { return }
+      proof a_move_keeps_them_possible(@problem, @moves, move)
       @mat = @mat.after(move)
       @moves.push(move)
     }

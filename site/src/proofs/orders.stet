@@ -6,48 +6,27 @@ pub proof fn a_true_number_is_paired(work: Work, place: Place, level: Size) {
   require level < work.paper.column(place).rewrites.size and level <= paired(work, place)
   require shown(work, place, level + 1) == work.mat.held(place) and jump(work, place, level) != 0
   claim level < paired(work, place)
+
+  the_last_stage_is_the_mat(work, place)
+  prove every stages: List<Stage> {
+    if follows_the_mat(work, place, stages) and stages.size == level { level < paired(work, place) }
+  } by {
+    prove follows_the_mat(work, place, stages + [last_stage(work)])
+  }
 }
 
 pub spec fn jump(work: Work, place: Place, level: Int) -> Int {
   shown(work, place, level + 1) - shown(work, place, level)
 }
 
-// Each of the lowest `count` new numbers shows one trade, and none shows more trades of its kind
-// than were made. They may be in any order.
-pub spec fn is_trade_by_trade(work: Work, place: Place, count: Int) -> Bool {
-  0 <= count <= work.paper.column(place).rewrites.size and every level in 0..count {
-    gain = jump(work, place, level)
-    written = range_list(0, level).count(lower => jump(work, place, lower) == gain)
-    gain != 0 and written < work.moves.count(move => move.gain(place) == gain)
-  }
-}
-
-pub proof fn trades_may_be_written_in_any_order(work: Work, place: Place, count: Int) {
-  require is_trade_by_trade(work, place, count)
-  claim paired(work, place) >= count
-
-  changes = changes_to(work, place)
-  numbers = rewrites(work, place)
-  printed = work.problem.top_digit(place)
-  prove every level in 0..count {
-    gain = jump(work, place, level)
-    matching.jump_at(printed, numbers, level) == gain
-      and matching.times_written(printed, numbers, level, gain)
-        < matching.times_gained(changes, gain)
-  } by {
-    gains_are_counted(changes, work.moves, place, jump(work, place, level))
-  }
-
-  prove matching.are_single_trades(printed, numbers, changes, count)
-}
-
 // Each of the lowest new numbers differs from the one under it, and is what the column held after
-// that many moves. So one may stand for any number of trades.
+// that many trades. So one may stand for any number of them.
 pub spec fn was_copied(work: Work, place: Place, moments: [Size]) -> Bool {
+  made = trades_made(work)
   moments.size <= work.paper.column(place).rewrites.size and every level, moment in moments {
-    (moments.get(level - 1) else 0) <= moment <= work.moves.size
+    (moments.get(level - 1) else 0) <= moment <= made.size
       and shown(work, place, level + 1)
-        == work.problem.top_digit(place) + work.moves[..moment].sum(move => move.gain(place))
+        == work.problem.top_digit(place) + made[..moment].sum(move => move.gain(place))
       and jump(work, place, level) != 0
   }
 }
@@ -56,17 +35,14 @@ pub proof fn numbers_copied_from_the_mat_stay_paired(work: Work, place: Place, m
   require was_copied(work, place, moments)
   claim paired(work, place) >= moments.size
 
-  changes = changes_to(work, place)
-  counts = moments.map(moment => changes_by(work.moves, place, moment))
+  stages = moments.map(moment => Stage { left: moment, right: moment })
   prove every level, moment in moments {
-    (counts.get(level - 1) else 0) <= counts[level] <= changes.size
-      and matching.total(changes[..counts[level]])
-        == work.moves[..moment].sum(move => move.gain(place))
+    shown(work, place, level + 1) == held_at(work, place, stages[level])
   } by {
-    changes_keep_pace(changes, work.moves, place, moments.get(level - 1) else 0, moment)
+    the_sides_add_up(trades_made(work)[..moment], place)
   }
 
-  prove matching.were_held(work.problem.top_digit(place), rewrites(work, place), changes, counts)
+  prove follows_the_mat(work, place, stages)
 }
 
 // However the mat was finished, it has the trades that the school's numbers stand for.
@@ -83,11 +59,17 @@ pub proof fn school_numbers_fit_every_finished_mat(work: Work, place: Place, cou
   if shown(work, place, 1) == work.mat.held(place) {
     // The column went straight to its last number.
     a_true_number_is_paired(work, place, 0)
-  } else if place.larger() is some(source) {
-    // The first number shows one of two trades, and no mat is finished without both.
-    a_needed_split_was_made(work, place)
-    a_needed_split_was_made(work, source)
-    trades_may_be_written_in_any_order(work, place, 1)
+  } else {
+    // The first number shows all the trading on one side, and none on the other.
+    needed_trades_last(work, place)
+    made = trades_made(work).size
+    halfway = if jump(work, place, 0) > 0 {
+      Stage { left: made, right: 0 }
+    } else {
+      Stage { left: 0, right: made }
+    }
+
+    prove follows_the_mat(work, place, [halfway])
 
     // The second is what the column holds.
     if count == 2 { a_true_number_is_paired(work, place, 1) }

@@ -1,78 +1,81 @@
 // What only the proofs of pairing.stet need.
 part of pairing
 
-// Each of these is what a trade on the mat did to this column.
-spec fn are_real(work: Work, place: Place, changes: [Change]) -> Bool {
-  every change in changes {
-    change.gain != 0 and change.gain == gain_by(work, :trade(change.trade), place)
-  }
+spec fn gain_at(moves: [Move], at: Int, place: Place) -> Int {
+  if moves.get(at) is some(move) { move.gain(place) } else { 0 }
 }
 
-proof fn steps_add_up(work: Work, place: Place, changes: [Change]) {
-  require are_real(work, place, changes)
-  claim changes.map(change => Step.trade(change.trade)).sum(step => gain_by(work, step, place))
-    == matching.total(changes)
+spec fn is_shown_by(work: Work, place: Place, step: Step, stage: Stage) -> Bool {
+  step is :trade(at)
+    and at < if gain_by(work, step, place).abs() == 10 { stage.left } else { stage.right }
+}
+
+proof fn stages_only_advance(work: Work, place: Place, stages: [Stage], lower: Size, upper: Size) {
+  require follows_the_mat(work, place, stages) and lower <= upper <= stages.size
+  claim stage_at(stages, lower).leads_to(stage_at(stages, upper))
+
+  if lower < upper { stages_only_advance(work, place, stages, lower, upper - 1) }
+}
+
+proof fn the_last_stage_is_the_mat(work: Work, place: Place) {
+  claim held_at(work, place, last_stage(work)) == work.mat.held(place)
+
+  only_trades_change_a_column(work.moves, place)
+  the_sides_add_up(trades_made(work), place)
 }
 
 proof fn only_trades_change_a_column(moves: [Move], place: Place) {
   claim moves.filter(move => move is :split(_) | :join(_)).sum(move => move.gain(place))
     == moves.sum(move => move.gain(place))
-  claim gains(moves.filter(move => move is :split(_) | :join(_)), place) == gains(moves, place)
 }
 
-spec fn gains(moves: [Move], place: Place) -> [Int] {
-  moves.map(move => move.gain(place)).filter(gain => gain != 0)
+proof fn the_sides_add_up(moves: [Move], place: Place) {
+  claim gained(moves, place, :left) + gained(moves, place, :right)
+    == moves.sum(move => move.gain(place))
 }
 
-spec fn has_every_gain(changes: [Change], moves: [Move], place: Place) -> Bool {
-  changes.map(change => Int(change.gain)) == gains(moves, place)
+// Each block that a column gives to its right is ten that the next column gets from its left.
+proof fn neighbors_agree(moves: [Move]) {
+  require every move in moves { move is not :split(:ones) | :join(:thousands) }
+  claim gained(moves, :ones, :right) == 0 and gained(moves, :thousands, :left) == 0
+  claim gained(moves, :ones, :left) == -10 * gained(moves, :tens, :right)
+  claim gained(moves, :tens, :left) == -10 * gained(moves, :hundreds, :right)
+  claim gained(moves, :hundreds, :left) == -10 * gained(moves, :thousands, :right)
+
+  if not moves.is_empty() { neighbors_agree(moves[..moves.size - 1]) }
 }
 
-proof fn gains_are_counted(changes: [Change], moves: [Move], place: Place, gain: Int) {
-  require has_every_gain(changes, moves, place) and gain != 0
-  claim matching.times_gained(changes, gain) == moves.count(move => move.gain(place) == gain)
+proof fn a_side_gives_only_what_it_has(work: Work, place: Place, count: Size) {
+  require count <= trades_made(work).size
+
+  spec made = trades_made(work)[..count]
+  claim gained(made, place, :right) <= 0
+  claim (work.problem.top_digit(place) + gained(made, place, :left)) * place.worth
+    <= work.problem.start
+
+  neighbors_agree(made)
+  prove every other: Place {
+    work.problem.top_digit(other) + gained(made, other, :left) + gained(made, other, :right) >= 0
+  } by {
+    the_sides_add_up(made, other)
+  }
 }
 
-// How many of the moves up to this moment changed the column.
-spec fn changes_by(moves: [Move], place: Place, moment: Size) -> Size {
-  gains(moves[..min(moment, moves.size)], place).size
-}
+// Whatever detours were taken, a finished mat is left with just the school's trades.
+proof fn needed_trades_last(work: Work, place: Place) {
+  require route.is_finished(work.problem, work.mat)
 
-proof fn changes_keep_pace(
-  changes: [Change],
-  moves: [Move],
-  place: Place,
-  earlier: Size,
-  moment: Size,
-) {
-  require has_every_gain(changes, moves, place) and earlier <= moment <= moves.size
+  spec made = trades_made(work)
+  claim if school.gives(work.problem, place) { gained(made, place, :right) == -1 }
+  claim if school.gets(work.problem, place) { gained(made, place, :left) == 10 }
 
-  spec count = changes_by(moves, place, moment)
-  claim changes_by(moves, place, earlier) <= count <= changes.size
-  claim matching.total(changes[..count]) == moves[..moment].sum(move => move.gain(place))
-
-  prove moves == moves[..moment] + moves[moment..]
-  prove gains(moves[..moment], place).sum() == moves[..moment].sum(move => move.gain(place))
-}
-
-// Only breaking one of a column's blocks adds to what the columns to its right are worth.
-proof fn a_needed_split_was_made(work: Work, place: Place) {
-  require route.is_finished(work.problem, work.mat) and school.gives(work.problem, place)
-  claim work.moves.has(:split(place))
-
-  if not work.moves.has(:split(place)) { nothing_moves_right(work.moves, place) }
-}
-
-proof fn nothing_moves_right(moves: [Move], place: Place) {
-  require not moves.has(:split(place))
-
-  spec ones = moves.sum(move => move.gain(:ones))
-  spec tens = moves.sum(move => move.gain(:tens))
-  spec hundreds = moves.sum(move => move.gain(:hundreds))
-  claim match place {
-    :ones => true
-    :tens => ones <= 0
-    :hundreds => ones + 10 * tens <= 0
-    :thousands => ones + 10 * tens + 100 * hundreds <= 0
+  neighbors_agree(made)
+  route.a_finished_mat_shows_the_answer(work.problem, work.mat)
+  prove every other: Place {
+    work.problem.top_digit(other) + gained(made, other, :left) + gained(made, other, :right)
+      == school.last_number(work.problem, other)
+  } by {
+    the_last_stage_is_the_mat(work, other)
+    school.the_method_works(work.problem, other)
   }
 }
