@@ -1,3 +1,4 @@
+import ./places { Number }
 import ./problem { Problem }
 import ./samples { Whim, moved, rewriting, wander }
 import ./work { Act }
@@ -22,6 +23,18 @@ test "a trade that's only on paper is early if the sum needs it" {
   expect reasons(moved(58, 23, []), rewriting(:ones, [18])) == [Reason.no_trade, :no_trade]
   expect reasons(moved(403, 168, []), rewriting(:ones, [13]))
     == [Reason.early, :skipped_zero(:tens)]
+}
+
+test "a number that waits for a join doesn't send the child to break a bigger block" {
+  expect reasons(moved(58, 23, [:split(:tens)]), rewriting(:tens, [4, 5])) == [Reason.early, :early]
+  expect reasons(moved(1052, 67, [:split(:tens), :split(:tens)]), rewriting(:tens, [3, 4]))
+    == [Reason.early, :early]
+}
+
+test "a slip isn't blamed on the right number under it" {
+  wrong: Number = each(8, 0)
+  expect reasons(moved(403, 168, []), rewriting(:tens, [10, wrong]))
+    == [Reason.early, :early, :early, :no_trade]
 }
 
 test "an answer digit is checked against the blocks" {
