@@ -30,6 +30,7 @@ pub fn strays(work: Work) -> List<Stray> {
   // A mark gets a reason just if it has no partner.
   claim result.map(stray => stray.mark) == pairing.strays(work)
   claim every stray in result { is_fair(work, stray.mark, stray.reason) }
+  claim every stray in result { is_truthful(work, stray.mark, stray.reason) }
 
   // A mistake is never passed off as early.
   claim every stray in result {
@@ -47,8 +48,40 @@ spec fn is_fair(work: Work, mark: Mark, reason: Reason) -> Bool {
     or reason is :early | :skipped_zero(_) | :not_taken | :took_too_many | :trade_to_come
 }
 
+// What each explanation tells the child is so, and what it asks them to do is called for.
+spec fn is_truthful(work: Work, mark: Mark, reason: Reason) -> Bool {
+  place = mark.column()
+  number = work.paper.number(mark)
+  (held, left, taken) =
+    (work.mat.held(place), work.mat.remaining.at(place), work.mat.removed.at(place))
+  (top, bottom) = (work.problem.top_digit(place), work.problem.bottom_digit(place))
+  match reason {
+    :early | :no_trade => mark is :crossing(_, _) | :rewrite(_, _)
+    :built_on_stray => mark is :crossing(_, level) | :rewrite(_, level)
+      and level > pairing.paired(work, place)
+      and not school.are_school_numbers(work.problem, work.paper, place, level)
+    :skipped_zero(empty) => empty == place.larger()
+      and work.mat.held(empty) == 0
+      and school.gets(work.problem, place)
+      and any bigger: Place { bigger.worth > empty.worth and work.mat.held(bigger) > 0 }
+    :forgot_old_blocks(before) => number == 10 and held == before + 10
+    :added_one(source) =>
+      source == place.larger() and number is some(written) and written == held - 9
+    :counted_after_taking => number == left and taken > 0
+    :wrong_count(written) => number == written and written != held
+    :paid_back => mark is :payback(_)
+    :two_digits(written) => number == written and written > 9
+    :upside_down => number is some(written) and written == bottom - top and top < bottom
+    :not_taken => taken < bottom
+    :took_too_many => taken > bottom
+    :trade_to_come => taken == bottom and left != work.problem.answer_digit(place)
+    :wrong_answer(written) => number == written and written != left
+  }
+}
+
 fn reason_for(work: Work, mark: Mark, is_early: Bool) -> Reason {
   claim if is_early and pairing.is_stray(work, mark) { is_fair(work, mark, result) }
+  claim if pairing.is_stray(work, mark) { is_truthful(work, mark, result) }
 
   match mark {
     :crossing(place, level) | :rewrite(place, level)
