@@ -60,8 +60,10 @@ Chromium.
   hold, and never erases or changes a mark that has a partner or belongs in the school's sum
   (hint.stet).
 - A mark is given a reason just if it has no partner, and a mistake is never called early
-  (reasons.stet). A stroke leaves the other columns alone, and makes or erases its own mark, unless
-  it's a new number with no crossing-out under it (paper.stet).
+  (reasons.stet). The reason fits the mat and the paper: a count that's called wrong differs from
+  the mat's, a bigger block that's to be broken exists, and no slip is blamed on a right number.
+- A stroke leaves the other columns alone, and makes or erases its own mark, unless it's a new
+  number with no crossing-out under it (paper.stet).
 
 The proofs are about calls that return, and assume that adding up the blocks doesn't overflow. They
 stop at the functions that the views call, so none says what's drawn or which move a control makes.
@@ -70,7 +72,7 @@ stop at the functions that the views call, so none says what's drawn or which mo
 
 - That following all the hints, pencil ones included, comes to an end, and that a mark made on a
   hint has a partner at once. Both are tried on generated wanderings.
-- The order of the hints, which reason a wrong mark gets, and all the wording.
+- The order of the hints, which reason a wrong mark gets if several fit, and all the wording.
 - The list of moves and their marks, everything that's drawn, and dragging, Undo, links and saving.
 
 ### Checked as it runs

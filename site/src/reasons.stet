@@ -38,8 +38,7 @@ pub fn strays(work: Work) -> List<Stray> {
   }
 
   mistakes = hint.mistakes(work)
-  pairing.strays(work)
-    .map(mark => Stray { mark, reason: reason_for(work, mark, not mistakes.has(mark)) })
+  pairing.strays(work).map(mark => Stray { mark, reason: reason_for(work, mark, mistakes) })
 }
 
 // A child is never told that a right mark is wrong, but only that the blocks have to catch up.
@@ -79,32 +78,56 @@ spec fn is_truthful(work: Work, mark: Mark, reason: Reason) -> Bool {
   }
 }
 
-fn reason_for(work: Work, mark: Mark, is_early: Bool) -> Reason {
-  claim if is_early and pairing.is_stray(work, mark) { is_fair(work, mark, result) }
+fn reason_for(work: Work, mark: Mark, mistakes: [Mark]) -> Reason {
+  proved require every mistake in mistakes {
+    pairing.is_stray(work, mistake) and not school.is_right(work.problem, work.paper, mistake)
+  }
+
+  claim if pairing.is_stray(work, mark) { is_fair(work, mark, result) }
   claim if pairing.is_stray(work, mark) { is_truthful(work, mark, result) }
 
+  is_early = not mistakes.has(mark)
   match mark {
-    :crossing(place, level) | :rewrite(place, level)
-      if not is_early and is_above_stray(work, place, level) => :built_on_stray
-    :crossing(_, _) => if is_early { :early } else { :no_trade }
+    :crossing(_, _) if is_early => :early
     :rewrite(place, level) if is_early => early_reason(work, place, level)
+    :crossing(place, level) | :rewrite(place, level)
+      if level > 0 and mistakes.has(:rewrite(place, level - 1)) => :built_on_stray
+    :crossing(_, _) => :no_trade
     :rewrite(place, level) => rewrite_reason(work, place, level)
     :payback(_) => :paid_back
     :answer(place) => answer_reason(work, place)
   }
 }
 
-fn is_above_stray(work: Work, place: Place, level: Size) -> Bool {
-  level > 0 and pairing.partners(work, :rewrite(place, level - 1)).is_empty()
-}
-
 fn early_reason(work: Work, place: Place, level: Size) -> Reason {
   source = place.larger() else return :early
-  has_grown = pairing.number_at(work, place, level + 1) > work.mat.held(place)
-  if has_grown and work.mat.held(source) == 0 { :skipped_zero(source) } else { :early }
+
+  // A number may also grow by a join, but only a broken block takes it past the printed digit.
+  shows_new_blocks = pairing.number_at(work, place, level + 1) > work.problem.top_digit(place)
+  is_waiting = shows_new_blocks and is_short_below(work, source)
+  if is_waiting and work.mat.held(source) == 0 { :skipped_zero(source) } else { :early }
+}
+
+// Whether the columns to the right of this one are worth less than is to be taken from them.
+fn is_short_below(work: Work, source: Place) -> Bool {
+  worth = Place.all.sum(place => if place.worth < source.worth {
+    work.mat.held(place) * place.worth
+  } else {
+    0
+  })
+
+  worth < work.problem.away % source.worth
 }
 
 fn rewrite_reason(work: Work, place: Place, level: Size) -> Reason {
+  proved require pairing.is_stray(work, :rewrite(place, level))
+  claim is_truthful(work, :rewrite(place, level), result)
+
+  // The blocks haven't got as far as the number under this one, so counting them wouldn't help.
+  if level > 0 and pairing.partners(work, :rewrite(place, level - 1)).is_empty() {
+    return :no_trade
+  }
+
   before = pairing.number_at(work, place, level)
   written = pairing.number_at(work, place, level + 1)
   held = work.mat.held(place)
@@ -114,6 +137,10 @@ fn rewrite_reason(work: Work, place: Place, level: Size) -> Reason {
   }
 
   if written != held and written == work.mat.remaining.at(place) { return :counted_after_taking }
+  prove if held != before { written != held } by {
+    if written == held { pairing.a_true_number_is_paired(work, place, level) }
+  }
+
   if held == before { :no_trade } else { :wrong_count(written) }
 }
 
