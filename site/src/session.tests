@@ -30,6 +30,22 @@ test "two tabs on different sums don't lose each other's work" {
   expect second.texts(css(".balance")) == ["32 on the mat + 20 taken away = 52"]
 }
 
+test "a link that's opened twice doesn't lose the work done in the other tab" {
+  (first, second) = (open_tab("/?sum=403-168"), open_tab("/?sum=403-168"))
+  second.click("Take 1 hundred")
+  second.type("Answer: ones", "5")
+  first.click("Take 1 one")
+  second.reload()
+  expect second.texts(css(".balance")) == ["302 on the mat + 101 taken away = 403"]
+  expect second.value("Answer: ones") == "5"
+}
+
+test "the Undo key saves nothing if there's nothing to undo" {
+  tab = open_tab("/?sum=403-168")
+  tab.press("ctrl+z")
+  expect tab.stored(:local, "place-blocks") is none
+}
+
 test "the page works when its storage is damaged or full" {
   tab = open_tab("/?sum=52-27")
   tab.store(:local, "place-blocks", "[oops")
