@@ -40,6 +40,54 @@ test "a link that's opened twice doesn't lose the work done in the other tab" {
   expect second.value("Answer: ones") == "5"
 }
 
+type Deed = take_one | write | undo | start_over | reload
+data Progress { taken: Int = 0, digit: Text = "" }
+
+// This is one long random session, since each has to open two tabs in Chromium.
+test "two tabs on one sum act as one mat and one paper" {
+  set_time_limit(120s)
+  tabs = [open_tab("/?sum=9999-1"), open_tab("/?sum=9999-1")]
+
+  // Undo takes back only what its own tab has done since the other last changed anything.
+  var progress = Progress {}, undoable = [List<Progress>(), List<Progress>()]
+  for turn in 0..100 {
+    (at, deed) = (Random.below(2), Deed.all[Random.below(Deed.all.size)])
+    before = copy progress
+    match deed {
+      :take_one => {
+        tabs[at].click("Take 1 one")
+        progress.taken += 1
+      }
+      :write => if progress.digit.is_empty() {
+        tabs[at].type("Answer: ones", "{turn}")
+        progress.digit = "{turn}"
+      }
+      :undo => {
+        tabs[at].press_in("Hint", "ctrl+z")
+        if undoable[at].pop() is some(earlier) { progress = copy earlier }
+      }
+      :start_over => if progress != Progress {} {
+        tabs[at].click("Start over")
+        progress = Progress {}
+      }
+      :reload => {
+        tabs[at].reload()
+        undoable[at].clear()
+      }
+    }
+
+    if progress != before {
+      if deed != :undo { undoable[at].push(before) }
+      undoable[1 - at].clear()
+    }
+
+    for tab in tabs {
+      expect tab.texts(css(".balance b"))[1] == "{progress.taken}"
+      expect tab.value("Answer: ones") == progress.digit
+    }
+  }
+}
+
 test "the Undo key saves nothing if there's nothing to undo" {
   tab = open_tab("/?sum=403-168")
   tab.press("ctrl+z")
