@@ -99,7 +99,7 @@ stop at the functions that the views call, so none says what's drawn or which mo
 - A sum is done when the blocks are, the trades and the answer are written, and every mark has a
   partner. A zero at the front of the answer is optional.
 - A column draws up to 20 blocks, and gives the rest as a number. Ones are drawn at twice their size.
-- If two tabs work on the same sum, the later change is the one that's kept.
+- Two tabs on the same sum show the same work. A change in one empties the other's Undo.
 
 ## The code
 

@@ -14,7 +14,7 @@ live linked = Problem.from_slug(router.query("sum") else "")
 live problem = @linked else Lesson.one_trade.example()
 pub live is_link_damaged = router.query("sum") is not none and @linked is none
 
-live saved = storage.slot("place-blocks", Shelf())
+live saved = storage.slot("place-blocks", Shelf(), on.outside_change: follow_other_tab())
 
 pub var work = @saved.value.work_on(@problem)
 pub var history = undo.History<Work>.new()
@@ -31,10 +31,19 @@ pub live is_done = hint.is_done(@work)
 task follow_address {
   restart on @problem
 
-  @work = @saved.value.work_on(@problem)
+  take_up(@saved.value.work_on(@problem))
+  @wants_hints = false
+}
+
+// Each change saves the whole of the work, so it has to start from what another tab has done.
+fn follow_other_tab() {
+  if @saved.value.find(@work.problem) is some(kept) and kept != @work { take_up(kept) }
+}
+
+fn take_up(take kept: Work) {
+  @work = kept
   @history.clear()
   @latest = none
-  @wants_hints = false
 }
 
 pub fn go_to(next: Problem) { router.push("?sum={next.slug()}") }
@@ -66,8 +75,7 @@ fn is_retyping(act: Act) -> Bool {
 }
 
 pub fn step_back() {
-  @history.undo(edit @work)
-  note_change(none)
+  if @history.undo(edit @work) { note_change(none) }
 }
 
 pub fn start_over() {

@@ -88,6 +88,26 @@ test "two tabs on one sum act as one mat and one paper" {
   }
 }
 
+test "a tab keeps its work and its Undo when another sum is saved, or the shelf is emptied" {
+  (first, second) = (open_tab("/?sum=52-27"), open_tab("/?sum=403-168"))
+  first.click("Take 1 ten")
+  second.click("Take 1 one")
+  first.store(:local, "place-blocks", `{"sheets":[]}`)
+  expect first.texts(css(".balance")) == ["42 on the mat + 10 taken away = 52"]
+  expect not first.is_disabled("Undo")
+}
+
+test "work that couldn't be saved isn't replaced by an older copy" {
+  (first, second) = (open_tab("/?sum=52-27"), open_tab("/?sum=403-168"))
+  first.click("Take 1 ten")
+  first.set_storage_full(true)
+  first.click("Take 1 ten")
+  expect first.has_text(css("body"), "couldn't be saved")
+  first.set_storage_full(false)
+  for _ in 0..2 { second.click("Take 1 one") }
+  expect first.texts(css(".balance")) == ["32 on the mat + 20 taken away = 52"]
+}
+
 test "the Undo key saves nothing if there's nothing to undo" {
   tab = open_tab("/?sum=403-168")
   tab.press("ctrl+z")

@@ -23,8 +23,10 @@ pub fn Shelf.keep(edit self, work: Work) {
   if @sheets.size > most_kept { _ = @sheets.remove(0) }
 }
 
-// A problem that isn't on the shelf starts afresh.
-pub fn Shelf.work_on(self, problem: Problem) -> Work {
-  sheet = @sheets.first_where(sheet => sheet.problem == problem) else return Work(problem)
+pub fn Shelf.find(self, problem: Problem) -> Work? {
+  sheet = try @sheets.first_where(sheet => sheet.problem == problem)
   Work.restore(problem, sheet.moves, sheet.paper)
 }
+
+// A problem that isn't on the shelf starts afresh.
+pub fn Shelf.work_on(self, problem: Problem) -> Work { @find(problem) else Work(problem) }
