@@ -70,6 +70,20 @@ test "a field stays open when the first digit of a number happens to have a part
   expect tab.texts(css("#written-tens .tag")) == ["B", "C", "A", "D"]
 }
 
+test "a number that has just been typed is crossed out by a tap, unless it's wrong" {
+  tab = open_tab("/?sum=403-168")
+  tab.click("Break 1 hundred")
+  tab.click("Break 1 ten")
+  tab.click("Cross out 0 tens")
+  tab.type("New number of tens", "11")
+  tab.click("New number of tens")
+  expect tab.texts(css(".crossed")) == ["0"]
+  tab.type("New number of tens", "10")
+  tab.click("New number of tens")
+  expect tab.texts(css(".crossed")) == ["0", "10"]
+  expect tab.is_focused("New number of tens") and tab.value("New number of tens") == ""
+}
+
 test "a second tap erases a crossing and what's above it" {
   tab = open_tab("/?sum=342-127")
   tab.click("Cross out 4 tens")
