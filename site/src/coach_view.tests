@@ -1,4 +1,6 @@
 import test_tabs { css, open_tab }
+import ./lessons { Lesson }
+import ./places { left_to_right }
 
 with test_tabs
 
@@ -47,6 +49,41 @@ test "a hint starts from the mat as it was left, and points at the control to us
 
   tab.click("Hide hints")
   expect tab.count(css(".hinted")) == 0
+}
+
+test "each hint lights one control, and using it does what the hint says" {
+  set_time_limit(120s)
+  problem = each(Lesson.all).example()
+  tab = open_tab("/?sum={problem.slug()}")
+
+  // This parent does all the trading first, and shows one trade with each number.
+  for place in left_to_right {
+    if problem.start % place.worth < problem.away % place.worth { tab.click("Break 1 {place.one}") }
+  }
+
+  tab.click("Hint")
+  var written = Set<Text>()
+  for _ in 0..60 {
+    lead = tab.texts(css(".lead"))[0]
+    if lead.contains("every mark has a partner") { break }
+    expect tab.count(css(".hinted")) == 1
+    before = tab.screen()
+    match lead.split(' ').list() {
+      ["Write", number, "above", _, name] => {
+        place =
+          left_to_right.first_where(place => name == "{place.name}.") else panic("it's a place")
+        halfway = problem.top_digit(place) + 10
+        is_halfway = written.add(name) and number == "{halfway - 1}"
+        tab.type(css(".hinted"), if is_halfway { "{halfway}" } else { "{number}" })
+      }
+      ["Write", digit, ..] => tab.type(css(".hinted"), digit)
+      else => tab.click(css(".hinted"))
+    }
+
+    expect tab.screen() != before
+  }
+
+  expect tab.has_text(css(".lead"), "every mark has a partner")
 }
 
 test "the hint points at the tray when too much was taken, and moves on once it's put back" {
