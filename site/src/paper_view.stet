@@ -38,8 +38,8 @@ fn is_hinted(mark: Mark) -> Bool {
 }
 
 // The printed digit and the numbers written above it. The highest is a field while it's blank,
-// being typed or wrong. After that it's a button, like the rest, so that it can be crossed out in
-// turn.
+// being typed or wrong. After that it's a button, like the rest. A tap crosses it out either way,
+// unless it's wrong.
 view TopNumbers(place: Place) {
   var is_typing = false
   live column = session.work.paper.column(place)
@@ -58,7 +58,7 @@ view TopNumbers(place: Place) {
       <div class="cell" key={level}>
         <NumberField
           id="rewrite-{place.name}"
-          class.hinted={is_hinted(:rewrite(place, level))}
+          class.hinted={is_hinted(:rewrite(place, level)) or is_hinted(:crossing(place, level + 1))}
           aria-label="New number of {place.name}"
           number={@column.rewrites.get(level)}
           on.write={
@@ -66,6 +66,9 @@ view TopNumbers(place: Place) {
             draw(:rewrite(place, level, value))
           }
           on.clear={draw(:erase(:rewrite(place, level)))}
+          on.click={
+            if not @column.is_top_crossed and not is_wrong(place, level) { cross_out(place) }
+          }
           on.blur={@is_typing = false}
           on.keydown.enter.prevent={finish_typing()}
         />
@@ -82,19 +85,21 @@ view TopNumbers(place: Place) {
 fn level_of_field(place: Place, is_typing: Bool) -> Size? {
   column = session.work.paper.column(place)
   level = try Size.of(column.crossings() - 1)
-  is_wrong = hint.mistakes(session.work).has(:rewrite(place, level))
-  if column.is_top_crossed or is_typing or is_wrong { level } else { none }
+  if column.is_top_crossed or is_typing or is_wrong(place, level) { level } else { none }
+}
+
+fn is_wrong(place: Place, level: Size) -> Bool {
+  hint.mistakes(session.work).has(:rewrite(place, level))
+}
+
+fn cross_out(place: Place) {
+  draw(:cross_out(place))
+  Window.focus("rewrite-{place.name}")
 }
 
 view TopNumber(place: Place, level: Size) {
   live number = pairing.number_at(session.work, place, level)
   live is_crossed = level < session.work.paper.column(place).crossings()
-
-  fn toggle() {
-    if @is_crossed { return draw(:erase(:crossing(place, level))) }
-    draw(:cross_out(place))
-    Window.focus("rewrite-{place.name}")
-  }
 
   <div class="cell">
     <button
@@ -105,7 +110,7 @@ view TopNumber(place: Place, level: Size) {
       id="number-{place.name}-{level}"
       aria-label="Cross out {place.amount(@number)}"
       aria-pressed={@is_crossed}
-      on.click={toggle()}
+      on.click={if @is_crossed { draw(:erase(:crossing(place, level))) } else { cross_out(place) }}
     >
       "{@number}"
     </button>
