@@ -18,6 +18,15 @@ test "Undo takes back a move, and a whole typed number" {
   expect tab.count(css("#pile-ones .block")) == 2 and tab.is_disabled("Undo")
 }
 
+test "Undo brings back a number that was overwritten on a later visit to its field" {
+  tab = open_tab("/?sum=342-127")
+  tab.type("Answer: ones", "5")
+  tab.focus("Answer: tens")
+  tab.type("Answer: ones", "1")
+  tab.click("Undo")
+  expect tab.value("Answer: ones") == "5"
+}
+
 test "starting over clears the mat and the paper, and can be undone" {
   tab = open_tab("/?sum=342-127")
   tab.click("Take 1 hundred")
