@@ -27,6 +27,31 @@ test "Undo brings back a number that was overwritten on a later visit to its fie
   expect tab.value("Answer: ones") == "5"
 }
 
+test "Undo retraces what each visit to a field, and each Show me, left on the paper" {
+  set_time_limit(120s)
+  tab = open_tab("/?sum=58-23")
+  for _ in 0..3 { tab.click("Take 1 one") }
+  tab.click("Hint")
+  fields = ["Answer: ones", "Answer: tens"]
+  var earlier = List<List<Text>>()
+  for turn in 10..50 {
+    before = fields.map(field => tab.value(field))
+    if fields.get(Random.below(3)) is some(field) {
+      tab.focus("Hide hints")
+      for keystrokes in ["{turn}", "{turn}0"] { tab.type(field, keystrokes) }
+    } else if not tab.has_text(css(".lead"), "Take away") {
+      tab.click("Show me")
+    }
+
+    if fields.map(field => tab.value(field)) != before { earlier.push(before) }
+  }
+
+  for before in earlier.reversed() {
+    tab.click("Undo")
+    expect fields.map(field => tab.value(field)) == before
+  }
+}
+
 test "starting over clears the mat and the paper, and can be undone" {
   tab = open_tab("/?sum=342-127")
   tab.click("Take 1 hundred")
