@@ -169,6 +169,7 @@ view NumberField(number: Number?, on.write: Number, on.clear, ...input) {
     inputmode="numeric"
     autocomplete="off"
     value={@text}
+    on.focus={session.finish_number()}
     on.input={read(value)}
     ...
   />

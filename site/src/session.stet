@@ -55,6 +55,7 @@ pub fn link() -> Text {
 pub fn toggle_hints() { @wants_hints = not @wants_hints }
 
 pub fn follow_hint() {
+  finish_number()
   if @hinted is some(act) { perform(act) }
 }
 
@@ -72,6 +73,11 @@ fn is_retyping(act: Act) -> Bool {
   earlier.is_number()
     and stroke.is_number()
     and @work.paper.target(earlier) == @work.paper.target(stroke)
+}
+
+// Whatever is written next is a step of its own for Undo, even in the same field.
+pub fn finish_number() {
+  if @latest is some(:pencil(_)) { @latest = none }
 }
 
 pub fn step_back() {
