@@ -27,7 +27,8 @@ Chromium.
 ### Proved
 
 - Trading never changes what the mat is worth. Blocks remaining plus blocks removed always equal the
-  starting number, and no count is negative (mat.stet).
+  starting number, and no count is negative. Taking away and putting back move just the blocks that
+  were asked for (mat.stet).
 - A trade is accepted whenever its blocks are on the mat, whatever came before (mat.stet). What a
   column holds depends on which trades were made, and not on their order (work.stet). Every finished
   mat shows the right answer (route.stet).
@@ -62,8 +63,8 @@ Chromium.
 - A mark is given a reason just if it has no partner, and a mistake is never called early
   (reasons.stet). The reason fits the mat and the paper: a count that's called wrong differs from
   the mat's, a bigger block that's to be broken exists, and no slip is blamed on a right number.
-- A stroke leaves the other columns alone, and makes or erases its own mark, unless it's a new
-  number with no crossing-out under it (paper.stet).
+- A stroke makes or erases its own mark, unless it's a new number with no crossing-out under it. It
+  leaves every other mark alone, apart from those built on that one (paper.stet).
 
 The proofs are about calls that return, and assume that adding up the blocks doesn't overflow. They
 stop at the functions that the views call, so none says what's drawn or which move a control makes.

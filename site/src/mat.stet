@@ -103,3 +103,14 @@ pub proof fn every_possible_trade_is_accepted(mat: Mat, large: Place, small: Pla
     mat.after(:join(small)).remaining.at(large) == mat.remaining.at(large) + 1
   }
 }
+
+pub proof fn just_the_chosen_blocks_move(mat: Mat, place: Place, count: Int, column: Place) {
+  spec moved = if column == place { count } else { 0 }
+  claim if 1 <= count <= mat.remaining.at(place) {
+    mat.after(:remove(place, count)).removed.at(column) == mat.removed.at(column) + moved
+  }
+
+  claim if 1 <= count <= mat.removed.at(place) {
+    mat.after(:put_back(place, count)).removed.at(column) == mat.removed.at(column) - moved
+  }
+}

@@ -16,6 +16,15 @@ pub fn Mark.column(self) -> Place {
   }
 }
 
+spec fn Mark.is_built_on(self, base: Mark) -> Bool {
+  @column() == base.column() and match (self, base) {
+    (:rewrite(_, upper), :crossing(_, lower)) => upper >= lower
+    (:crossing(_, upper) | :rewrite(_, upper), :crossing(_, lower) | :rewrite(_, lower)) =>
+      upper > lower
+    else => false
+  }
+}
+
 // Something done with the pencil or its eraser.
 pub type Stroke =
   | cross_out(place: Place)
@@ -53,6 +62,13 @@ pub fn Paper.apply(edit self, stroke: Stroke) {
   spec mark = before.target(stroke)
   claim every place: Place {
     place == mark.column() or @column(place) == before.column(place)
+  }
+
+  // In its own column, the only other marks that it touches are those built on its own.
+  claim every other: Mark {
+    if other != mark and not other.is_built_on(mark) {
+      @has(other) == before.has(other) and @number(other) == before.number(other)
+    }
   }
 
   // A stroke makes the mark that was meant, though a new number needs a crossing under it.
