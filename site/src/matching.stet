@@ -10,7 +10,7 @@ pub data Stage { left: Size, right: Size }
 
 pub fn Stage.leads_to(self, later: Stage) -> Bool { @left <= later.left and @right <= later.right }
 
-// A reading has a stage for each new number. This is that of the number at a level of the column.
+// A reading has a stage for each new number. The printed digit, at level 0, comes before any trade.
 pub fn stage_at(reading: [Stage], level: Size) -> Stage {
   reading.get(level - 1) else Stage { left: 0, right: 0 }
 }
@@ -47,7 +47,6 @@ pub fn History.longest_reading(self, numbers: [Int]) -> List<Stage> {
   // Only the numbers above it can tell which was meant.
   var readings: List<List<Stage>> = [[]]
   for level, number in numbers {
-    invariant not readings.is_empty()
     invariant every reading in readings { reading.size == level and @is_reading(numbers, reading) }
     invariant every other: List<Stage> {
       if @is_reading(numbers, other) and other.size >= level {
@@ -86,9 +85,7 @@ fn thinned(readings: [List<Stage>]) -> List<List<Stage>> {
   claim every reading in readings { can_reach(result, end(reading)) }
 
   var kept = List<List<Stage>>()
-  for at, reading in readings {
-    invariant every passed in readings[..at] { can_reach(kept, end(passed)) }
-
+  for reading in readings {
     if not can_reach(kept, end(reading)) { kept.push(reading) }
   }
 

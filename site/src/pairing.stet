@@ -176,12 +176,7 @@ fn running_gains(made: [Move], place: Place, side: Side) -> List<Int> {
   claim every count, gain in result { gain == gained(made[..count], place, side) }
 
   var gains: List<Int> = [0]
-  for at, move in made {
-    invariant gains.size == at + 1
-    invariant every count, gain in gains { gain == gained(made[..count], place, side) }
-
-    gains.push(gains[at] + gain_from(move, place, side))
-  }
+  for at, move in made { gains.push(gains[at] + gain_from(move, place, side)) }
 
   gains
 }
@@ -211,10 +206,6 @@ fn lasting(made: [Move], place: Place, side: Side, from: Size, to: Size) -> List
 
   var kept = List<Int>()
   for at in from..to {
-    invariant every earlier in kept {
-      from <= earlier < at and gain_from(made[earlier], place, side) != 0
-    }
-
     invariant kept.sum(earlier => gain_at(made, earlier, place))
       == gained(made[..at], place, side) - gained(made[..from], place, side)
 

@@ -20,7 +20,7 @@ pub type Work {
   }
   claim were_possible(@problem, @moves.filter(move => move is :split(_) | :join(_)))
 
-// No trade went past the edge of the mat, or left a column with fewer blocks than none.
+// No trade went past the edge of the mat, or left a column with a negative count.
 spec fn were_possible(problem: Problem, trades: [Move]) -> Bool {
   trades.all(trade => trade is not :split(:ones) | :join(:thousands))
     and every count in 0..=trades.size {

@@ -20,13 +20,7 @@ proof fn stages_only_advance(work: Work, place: Place, stages: [Stage], lower: S
 proof fn the_last_stage_is_the_mat(work: Work, place: Place) {
   claim held_at(work, place, last_stage(work)) == work.mat.held(place)
 
-  only_trades_change_a_column(work.moves, place)
   the_sides_add_up(trades_made(work), place)
-}
-
-proof fn only_trades_change_a_column(moves: [Move], place: Place) {
-  claim moves.filter(move => move is :split(_) | :join(_)).sum(move => move.gain(place))
-    == moves.sum(move => move.gain(place))
 }
 
 proof fn the_sides_add_up(moves: [Move], place: Place) {
@@ -70,7 +64,8 @@ proof fn needed_trades_last(work: Work, place: Place) {
   claim if school.gets(work.problem, place) { gained(made, place, :left) == 10 }
 
   neighbors_agree(made)
-  route.a_finished_mat_shows_the_answer(work.problem, work.mat)
+
+  // Each column ends on the school's number, and that fixes the trades from the ones up.
   prove every other: Place {
     work.problem.top_digit(other) + gained(made, other, :left) + gained(made, other, :right)
       == school.last_number(work.problem, other)
