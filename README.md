@@ -12,6 +12,16 @@ Chromium.
     stet test --thorough --scripts
     stet release                      # writes the site to site/dist
 
+## Open questions for the owner
+
+- Should ten ones in the tray count as a ten? On 32 − 11, breaking a ten and taking 11 ones leaves
+  the right 21, but the page says "10 too many", since no column sum matches that.
+- Should a needless trade be allowed on paper first? On 58 − 23, a 4 above the tens gets the hint to
+  erase it, though it has a partner as soon as a ten is broken.
+- May the paper reorder trades between the same two columns? After break, join, break, the tens of
+  52 can't go 5, 4, 3, 4. Allowing that would also pass a child who writes one trade down twice.
+- Are 30 sums enough to keep? The 31st drops the oldest without a word, along with its tick.
+
 ## Using it
 
 - **On the mat,** use Break, Join and Take, or drag a block right, left or down. Tapping a column's
