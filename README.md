@@ -12,16 +12,6 @@ Chromium.
     stet test --thorough --scripts
     stet release                      # writes the site to site/dist
 
-## Open questions for the owner
-
-- Should ten ones in the tray count as a ten? On 32 − 11, breaking a ten and taking 11 ones leaves
-  the right 21, but the page says "10 too many", since no column sum matches that.
-- Should a needless trade be allowed on paper first? On 58 − 23, a 4 above the tens gets the hint to
-  erase it, though it has a partner as soon as a ten is broken.
-- May the paper reorder trades between the same two columns? After break, join, break, the tens of
-  52 can't go 5, 4, 3, 4. Allowing that would also pass a child who writes one trade down twice.
-- Are 30 sums enough to keep? The 31st drops the oldest without a word, along with its tick.
-
 ## Using it
 
 - **On the mat,** use Break, Join and Take, or drag a block right, left or down. Tapping a column's
@@ -30,9 +20,23 @@ Chromium.
   the line. A letter shows which trade a mark belongs to, and a ? that it has no partner.
 - **Hint** gives the next step and something to say about it. **Show me** takes that step.
 - **New sum** has six kinds of sum, and takes your own numbers. A teacher can link to any sum, as in
-  `?sum=403-168`. The browser keeps the work on the latest 30.
+  `?sum=403-168`. The browser keeps the work on 30 sums. It drops the one that was changed longest
+  ago, but never one from the set that was last opened.
+- **Make a set,** under New sum, turns 1 to 12 different sums into one link, as in
+  `?set=58-23_53-27_403-168`. That opens the first sum that isn't done, under a strip that shows how
+  far each has got. **Next sum** goes to the next that isn't done.
+- **Note for the teacher** gives each sum's state, its Show me steps and its slips, as text to copy.
+  A slip is a mark that's a mistake when it's made, and a typed number is made when its field is
+  left or Enter is pressed. Only Start over clears a sum's slips and Show me steps.
 
 ## Its rules
+
+### Must hold
+
+- The note never blames right work. Any valid order of trades, with right marks written early or
+  late, gives no slip.
+- The strip and the note call a sum done just when the sum itself is done.
+- A set's link gives back exactly the teacher's sums, in order.
 
 ### Proved
 
@@ -111,6 +115,14 @@ stop at the functions that the views call, so none says what's drawn or which mo
   partner. A zero at the front of the answer is optional.
 - A column draws up to 20 blocks, and gives the rest as a number. Ones are drawn at twice their size.
 - Two tabs on the same sum show the same work. A change in one empties the other's Undo.
+- An answer is "upside down" if it's wrong, and is the bottom digit less the column's newest top
+  number.
+- A column's early crossings-out and new numbers share one calm card, without Erase. A right answer
+  digit that's early gets a calm card of its own.
+- With hints off, the coach says that too many were taken whenever a tray has too many.
+- Undoing Start over adds the slips and Show me steps that it cleared to any that came since.
+- In a set, the address also names the open sum, as in `&sum=53-27`. One that isn't in the set is
+  ignored. An empty place in a set's link, as in `?set=58-23_`, counts as damage.
 
 ## The code
 
