@@ -57,7 +57,7 @@ fn why_split(work: Work, source: Place) -> Text {
 fn stroke_advice(work: Work, stroke: Stroke) -> Speech {
   match stroke {
     :cross_out(place) => {
-      top = pairing.number_at(work, place, work.paper.column(place).rewrites.size)
+      top = pairing.newest_number(work, place)
       Speech {
         lead: "Cross out the {top} in the {place.name}.",
         say: "We traded, so we don't have {place.amount(top)} any more.",

@@ -148,6 +148,11 @@ pub fn number_at(work: Work, place: Place, level: Int) -> Int {
   matching.number_at(work.problem.top_digit(place), rewrites(work, place), level)
 }
 
+// The highest number in a column, whether or not it has been crossed out.
+pub fn newest_number(work: Work, place: Place) -> Int {
+  number_at(work, place, work.paper.column(place).rewrites.size)
+}
+
 // A stage for each of a column's new numbers, up to the first that the blocks can't explain.
 fn reading(work: Work, place: Place) -> List<Stage> {
   claim follows_the_mat(work, place, result)

@@ -53,7 +53,8 @@ spec fn is_truthful(work: Work, mark: Mark, reason: Reason) -> Bool {
   number = work.paper.number(mark)
   (held, left, taken) =
     (work.mat.held(place), work.mat.remaining.at(place), work.mat.removed.at(place))
-  (top, bottom) = (work.problem.top_digit(place), work.problem.bottom_digit(place))
+  top = work.paper.column(place).rewrites.last() else work.problem.top_digit(place)
+  bottom = work.problem.bottom_digit(place)
   match reason {
     :early | :no_trade => mark is :crossing(_, _) | :rewrite(_, _)
     :built_on_stray => mark is :crossing(_, level) | :rewrite(_, level)
@@ -146,7 +147,7 @@ fn rewrite_reason(work: Work, place: Place, level: Size) -> Reason {
 
 fn answer_reason(work: Work, place: Place) -> Reason {
   written = work.paper.column(place).answer else panic("the mark is on the paper")
-  (top, bottom) = (work.problem.top_digit(place), work.problem.bottom_digit(place))
+  (top, bottom) = (pairing.newest_number(work, place), work.problem.bottom_digit(place))
   owed = route.owed(work.problem, work.mat, place)
   if written >= 10 { return :two_digits(written) }
   if top < bottom and written == bottom - top and written != work.problem.answer_digit(place) {
@@ -163,7 +164,7 @@ pub fn Stray.explanation(self, work: Work) -> Text {
   held = held_in_words(work, place)
   remaining = place.amount(work.mat.remaining.at(place))
   removed = work.mat.removed.at(place)
-  (top, bottom) = (work.problem.top_digit(place), work.problem.bottom_digit(place))
+  (top, bottom) = (pairing.newest_number(work, place), work.problem.bottom_digit(place))
   match @reason {
     :early => "Our pencil got ahead of our hands! We still have {held}. "
       + "Let's make the trade with the blocks too."

@@ -52,6 +52,18 @@ test "a right digit isn't called upside down, though 7 − 2 and 12 − 7 are bo
   expect reasons(moved(52, 27, []), [:pencil(:answer(:ones, 5))]) == [Reason.not_taken]
 }
 
+test "upside down goes by the column's newest top number" {
+  work =
+    moved(342, 147, [:split(:tens)]).after(rewriting(:tens, [3]) + [:pencil(:answer(:tens, 1))])
+  expect reasons(work, []) == [Reason.upside_down]
+  expect strays(work)[0].explanation(work).starts_with("That's 4 take away 3,")
+
+  traded = moved(403, 168, [:split(:hundreds), :split(:tens)])
+  six: List<Act> = [:pencil(:answer(:tens, 6))]
+  expect reasons(traded, six) == [Reason.upside_down]
+  expect reasons(traded, rewriting(:tens, [9]) + six) == [Reason.not_taken]
+}
+
 test "an explanation counts the blocks as they are now" {
   work = moved(52, 27, [:split(:tens), :remove(:ones, 3)])
     .after(rewriting(:ones, [14]) + [:pencil(:answer(:ones, 9))])
