@@ -3,7 +3,7 @@ import ./hint
 import ./mat { Move }
 import ./pairing
 import ./paper { Stroke }
-import ./places { Place }
+import ./places { Place, left_to_right }
 import ./reasons { held_in_words }
 import ./route
 import ./story
@@ -103,11 +103,19 @@ fn progress(work: Work) -> Text {
     return "Take {work.problem.away.with_commas()} off the mat, and write down each move as you go."
   }
 
-  strays = pairing.strays(work).size
-  if strays > 0 {
-    return "{strays.with_noun("mark has", "marks have")} no partner yet. See why under the paper."
+  var warnings = List<Text>()
+  overfull = left_to_right.filter(place => route.owed(work.problem, work.mat, place) < 0)
+  if not overfull.is_empty() {
+    warnings.push("Too many {overfull.map(place => place.name).join(" and ")} were taken.")
   }
 
+  strays = pairing.strays(work).size
+  if strays > 0 {
+    marks = strays.with_noun("mark has", "marks have")
+    warnings.push("{marks} no partner yet. See why under the paper.")
+  }
+
+  if not warnings.is_empty() { return warnings.join(" ") }
   if Place.all.any(place => not pairing.unwritten(work, place).is_empty()) {
     return "Show your trading on paper: cross out each number that changed, and write the new one."
   }

@@ -44,6 +44,17 @@ test "the commentary follows the blocks" {
     == "Let's check. If we put the 3 back with the 5, do we get 8 again?"
 }
 
+test "the commentary says when a tray has too many, whatever else is going on" {
+  extra = moved(58, 23, [:remove(:ones, 5)])
+  expect commentary(extra, none).lead == "Too many ones were taken."
+  expect commentary(extra.after([:hand(:remove(:tens, 3))]), none).lead
+    == "Too many tens and ones were taken."
+  expect commentary(extra.after([:pencil(:answer(:ones, 3))]), none).lead
+    == "Too many ones were taken. 1 mark has no partner yet. See why under the paper."
+  expect commentary(moved(32, 11, [:split(:tens), :remove(:ones, 11)]), none).lead
+    == "Too many ones were taken."
+}
+
 test "each hint's words for the child have the right numbers" {
   var work = moved(12, 8, [:remove(:ones, 2)]), said = List<Text>()
   while hint.next_act(work) is some(act) {
