@@ -102,7 +102,9 @@ test "a mark made before its move is kept, and the hint is to make that move" {
   tab.press("enter")
   early = "Our pencil got ahead of our hands! We still have 3 thousands. "
     + "Let's make the trade with the blocks too."
-  expect tab.texts(css(".strays q")) == [early, early]
+  expect tab.texts(css(".strays q")) == [early]
+  expect tab.texts(css(".strays li.early b")) == ["Thousands: crossed out 3, wrote 2"]
+  expect tab.count(css(".strays button")) == 0 and tab.count(css(".paper .tag.early")) == 1
   tab.click("Hint")
   expect tab.texts(css(".lead")) == ["Break 1 thousand into 10 hundreds."]
   tab.click("Show me")

@@ -6,6 +6,8 @@ import ./places { Number, Place }
 import ./session
 import ./tags { StrayTag, Tag }
 
+live mistakes = hint.mistakes(session.work)
+
 pub view PaperView() {
   <section class="paper light" aria-label="The written sum">
     <h2>{session.work.problem.title()}</h2>
@@ -88,9 +90,7 @@ fn level_of_field(place: Place, is_typing: Bool) -> Size? {
   if column.is_top_crossed or is_typing or is_wrong(place, level) { level } else { none }
 }
 
-fn is_wrong(place: Place, level: Size) -> Bool {
-  hint.mistakes(session.work).has(:rewrite(place, level))
-}
+fn is_wrong(place: Place, level: Size) -> Bool { @mistakes.has(:rewrite(place, level)) }
 
 fn cross_out(place: Place) {
   draw(:cross_out(place))
@@ -181,6 +181,6 @@ view Partners(mark: Mark) {
   if not session.work.paper.marks(mark.column()).has(mark) { return }
   <span class="tags">
     for step in @steps key step { <Tag step={step}/> }
-    if @steps.is_empty() { <StrayTag/> }
+    if @steps.is_empty() { <StrayTag is_early={not @mistakes.has(mark)}/> }
   </span>
 }

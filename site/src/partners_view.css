@@ -27,6 +27,11 @@ li {
   box-shadow: 0 0 0 1px light-dark(#eebf97, #6b4222);
 }
 
+.strays li.early {
+  background: light-dark(#edf3fa, #1c2633);
+  box-shadow: 0 0 0 1px light-dark(#c9d7e8, #35465c);
+}
+
 q { grid-column: 1 / -1 }
 
 @media (prefers-reduced-motion: no-preference) {

@@ -1,6 +1,6 @@
 // The two lists under the desk: marks with a partner, and marks without one.
 import icons { Icon }
-import ./reasons
+import ./cards
 import ./session
 import ./story
 import ./tags { StrayTag, Tag }
@@ -31,7 +31,7 @@ pub view PartnerList() {
 }
 
 pub view StrayList() {
-  live strays = reasons.strays(session.work)
+  live strays = cards.cards(session.work)
 
   <section class="strays" tabindex="-1">
     <h2>"Marks with no partner"</h2>
@@ -41,19 +41,20 @@ pub view StrayList() {
       </p>
     }
     <ul aria-live="polite">
-      for stray in @strays {
-        name = "{stray.mark.column().title}: {story.mark_in_words(session.work, stray.mark)}"
-        <li>
-          <StrayTag/>
-          <b>{name}</b>
-          <button
-            class="small ghost"
-            aria-label="Erase {name}"
-            on.click={session.perform(:pencil(:erase(stray.mark)))}
-          >
-            <Icon name={icons.eraser}/>"Erase"
-          </button>
-          <q>{stray.explanation(session.work)}</q>
+      for card in @strays {
+        <li class.early={card.is_early}>
+          <StrayTag is_early={card.is_early}/>
+          <b>{card.title}</b>
+          if not card.is_early {
+            <button
+              class="small ghost"
+              aria-label="Erase {card.title}"
+              on.click={session.perform(:pencil(:erase(card.mark)))}
+            >
+              <Icon name={icons.eraser}/>"Erase"
+            </button>
+          }
+          <q>{card.explanation}</q>
         </li>
       }
     </ul>

@@ -33,6 +33,7 @@ test "the marks of another method are explained, and can be erased" {
     "We didn't borrow, so there's nothing to pay back. We only swap our own blocks, and the bottom number stays the same.",
   ]
 
+  expect tab.count(css(".early")) == 0
   tab.click("Erase Ones: wrote 10")
   expect tab.value("New number of ones") == ""
   expect tab.texts(css(".strays b")) == ["Tens: put a little 1 by the 2"]

@@ -16,3 +16,4 @@
 .waiting { background: #77705f }
 .taking { background: #247a3d }
 .stray { background: #c2500a }
+.stray.early { background: #5b6f8c }

@@ -12,6 +12,6 @@ pub view Tag(step: Step, is_waiting: Bool = false) {
   }
 }
 
-pub view StrayTag() {
-  <span class="tag stray" role="img" aria-label="No partner">"?"</span>
+pub view StrayTag(is_early: Bool) {
+  <span class="tag stray" class.early={is_early} role="img" aria-label="No partner">"?"</span>
 }
