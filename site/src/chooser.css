@@ -41,14 +41,15 @@ input { width: 100%; min-width: 0 }
 
 .sharing {
   display: flex;
-  gap: 1rem;
+  flex-wrap: wrap;
+  gap: 0.6rem;
   align-items: center;
-  justify-content: space-between;
   padding-top: 1rem;
   border-top: 1px solid var(--border);
   font-size: 0.9rem;
 }
 
+.sharing p { flex: 1 1 18rem }
 .sharing button { flex: none }
 
 @media (max-width: 600px) {

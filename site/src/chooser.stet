@@ -1,12 +1,12 @@
 // The dialog for choosing a sum, and for sending one to someone else.
 import icons { Icon }
-import widgets/toasts
+import ./copying
 import ./lessons { Lesson }
 import ./modal { Modal }
 import ./problem { Problem, Refusal }
 import ./session
 
-pub view Chooser(on.close) {
+pub view Chooser(on.close, on.make_set) {
   fn choose(problem: Problem) {
     session.go_to(problem)
     on.close()
@@ -27,7 +27,7 @@ pub view Chooser(on.close) {
       }
     </div>
     <OwnSum on.choose={choose(value)}/>
-    <Sharing/>
+    <Sharing on.make_set={on.make_set()}/>
   </Modal>
 }
 
@@ -58,26 +58,18 @@ view OwnSum(on.choose: Problem) {
   </form>
 }
 
-view Sharing() {
-  action copy_link() {
-    skip if running
-
-    if await Clipboard.write(session.link()) {
-      toasts.show("Link copied.", kind: :success)
-    } else {
-      toasts.show(
-        "This browser wouldn't copy it. The link is {session.link()}",
-        kind: :error,
-        duration: 0s,
-      )
-    }
+view Sharing(on.make_set) {
+  fn copy_link() {
+    copying.copy_text("Link", session.link(), "The link is {session.link()}")
   }
 
   <div class="sharing">
     <p>
       <b>"Teachers: "</b>
-      "send families a link that opens {session.work.problem.title()}, the sum that's on the mat."
+      "send families a link that opens {session.work.problem.title()}, the sum that's on the mat, "
+      "or one that opens several."
     </p>
     <button on.click={copy_link()}><Icon name={icons.link}/>"Copy link"</button>
+    <button on.click={on.make_set()}><Icon name={icons.list_plus}/>"Make a set"</button>
   </div>
 }

@@ -5,6 +5,7 @@ import storage
 import extra/undo
 import ./hint
 import ./lessons { Lesson }
+import ./practice { PracticeSet }
 import ./problem { Problem }
 import ./shelf { Shelf }
 import ./work { Act, Work }
@@ -48,9 +49,11 @@ fn take_up(take kept: Work) {
 
 pub fn go_to(next: Problem) { router.push("?sum={next.slug()}") }
 
-pub fn link() -> Text {
-  "{window.location.origin}{window.location.pathname}?sum={@problem.slug()}"
-}
+pub fn link() -> Text { "{page_address()}?sum={@problem.slug()}" }
+
+pub fn set_link(set: PracticeSet) -> Text { "{page_address()}?set={set.slug()}" }
+
+fn page_address() -> Text { "{window.location.origin}{window.location.pathname}" }
 
 pub fn toggle_hints() { @wants_hints = not @wants_hints }
 

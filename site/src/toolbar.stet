@@ -3,9 +3,11 @@ import icons { Icon }
 import ./chooser { Chooser }
 import ./guide { Guide }
 import ./session
+import ./set_maker { SetMaker }
 
 pub view Toolbar() {
   var is_choosing = false
+  var is_making_set = false
   var is_reading_guide = false
 
   <div class="toolbar">
@@ -24,7 +26,16 @@ pub view Toolbar() {
     <Tool icon={icons.layout_grid} label="New sum" on.click={@is_choosing = true}/>
     <Tool icon={icons.book_open} label="How it works" on.click={@is_reading_guide = true}/>
   </div>
-  if @is_choosing { <Chooser on.close={@is_choosing = false}/> }
+  if @is_choosing {
+    <Chooser
+      on.close={@is_choosing = false}
+      on.make_set={
+        @is_choosing = false
+        @is_making_set = true
+      }
+    />
+  }
+  if @is_making_set { <SetMaker on.close={@is_making_set = false}/> }
   if @is_reading_guide { <Guide on.close={@is_reading_guide = false}/> }
 }
 
