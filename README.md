@@ -12,6 +12,13 @@ Chromium.
     stet test --thorough --scripts
     stet release                      # writes the site to site/dist
 
+## Open question for the owner
+
+- Should the page stop calling this crossing-out a mistake? On 58 − 23, break a ten, join it back,
+  and only then cross out the 5 to write 4. Until the 4 is written, the page counts the crossing-out
+  as a mistake, which would make it a slip. But right marks written late must give none, so the note
+  leaves it out. Its card is as it was.
+
 ## Using it
 
 - **On the mat,** use Break, Join and Take, or drag a block right, left or down. Tapping a column's

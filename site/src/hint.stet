@@ -152,7 +152,7 @@ pub fn mistakes(work: Work) -> List<Mark> {
   pairing.strays(work).filter(mark => pairing.partners(finished, mark).is_empty())
 }
 
-fn with_mat_finished(work: Work) -> Work {
+pub fn with_mat_finished(work: Work) -> Work {
   claim result.problem == work.problem and result.paper == work.paper
   claim route.is_finished(work.problem, result.mat)
   claim if route.is_finished(work.problem, work.mat) { result == work }

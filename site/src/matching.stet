@@ -64,6 +64,14 @@ pub fn History.longest_reading(self, numbers: [Int]) -> List<Stage> {
     else panic("a reading is always kept")
 }
 
+// Whether these numbers, and some other after them, all have stages.
+pub fn History.can_go_on(self, numbers: [Int]) -> Bool {
+  (lefts, rights) = (Set.of(@left).keys(), Set.of(@right).keys())
+  lefts.any(left => rights.any(right => {
+    @longest_reading(numbers + [@printed + left + right]).size > numbers.size
+  }))
+}
+
 // Adds a stage for one more number, in each way that could matter.
 fn History.extended(self, readings: [List<Stage>], number: Int) -> List<List<Stage>> {
   claim every longer in result {

@@ -114,6 +114,11 @@ pub fn unwritten(work: Work, place: Place) -> List<Step> {
   steps_between(work, place, from, to)
 }
 
+// Whether one more number could be written above a column, and have a partner.
+pub fn has_more_to_show(work: Work, place: Place) -> Bool {
+  history(work, place).can_go_on(rewrites(work, place))
+}
+
 // An answer digit counts the blocks that are left once its column is dealt with. One that's true
 // only until the next trade doesn't count.
 pub fn is_answered(work: Work, place: Place) -> Bool {

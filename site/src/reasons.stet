@@ -147,16 +147,19 @@ fn rewrite_reason(work: Work, place: Place, level: Size) -> Reason {
 
 fn answer_reason(work: Work, place: Place) -> Reason {
   written = work.paper.column(place).answer else panic("the mark is on the paper")
-  (top, bottom) = (pairing.newest_number(work, place), work.problem.bottom_digit(place))
   owed = route.owed(work.problem, work.mat, place)
   if written >= 10 { return :two_digits(written) }
-  if top < bottom and written == bottom - top and written != work.problem.answer_digit(place) {
-    return :upside_down
-  }
-
+  if is_upside_down(work, place) { return :upside_down }
   if owed > 0 { return :not_taken }
   if owed < 0 { return :took_too_many }
   if pairing.is_settled(work, place) { :wrong_answer(written) } else { :trade_to_come }
+}
+
+// Whether a column's answer is wrong, and is what comes of taking the top from the bottom.
+pub fn is_upside_down(work: Work, place: Place) -> Bool {
+  written = work.paper.column(place).answer else return false
+  (top, bottom) = (pairing.newest_number(work, place), work.problem.bottom_digit(place))
+  top < bottom and written == bottom - top and written != work.problem.answer_digit(place)
 }
 
 pub fn Stray.explanation(self, work: Work) -> Text {
