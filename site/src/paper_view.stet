@@ -171,6 +171,8 @@ view NumberField(number: Number?, on.write: Number, on.clear, ...input) {
     value={@text}
     on.focus={session.finish_number()}
     on.input={read(value)}
+    on.blur={session.enter_number()}
+    on.keydown.enter={session.enter_number()}
     ...
   />
 }

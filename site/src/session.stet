@@ -3,11 +3,14 @@ import browser
 import router
 import storage
 import extra/undo
+import ./attempt { Attempt, Trouble }
 import ./hint
 import ./lessons { Lesson }
+import ./paper { Mark }
 import ./practice { PracticeSet }
 import ./problem { Problem }
 import ./shelf { Shelf }
+import ./slips
 import ./work { Act, Work }
 
 // The address says which sum it is, so that a teacher can link to one.
@@ -17,8 +20,16 @@ pub live is_link_damaged = router.query("sum") is not none and @linked is none
 
 live saved = storage.slot("place-blocks", Shelf(), on.outside_change: follow_other_tab())
 
-pub var work = @saved.value.work_on(@problem)
-pub var history = undo.History<Work>.new()
+pub var work = @saved.value.attempt_at(@problem).work
+var trouble = @saved.value.attempt_at(@problem).trouble
+pub live current = Attempt { work: @work, trouble: @trouble }
+
+// What Undo brings back: the work as it was, and any trouble that Start over then cleared.
+pub data UndoStep { work: Work, cleared: Trouble = Trouble {} }
+pub var history = undo.History<UndoStep>.new()
+
+// A number that's on the paper, but isn't judged yet, since it may be the 1 of a 13.
+var being_typed: Mark? = none
 
 // What has just been done, for the page to animate and talk about.
 pub var latest: Act? = none
@@ -32,17 +43,19 @@ pub live is_done = hint.is_done(@work)
 task follow_address {
   restart on @problem
 
-  take_up(@saved.value.work_on(@problem))
+  enter_number()
+  take_up(@saved.value.attempt_at(@problem))
   @wants_hints = false
 }
 
 // Each change saves the whole of the work, so it has to start from what another tab has done.
 fn follow_other_tab() {
-  if @saved.value.find(@work.problem) is some(kept) and kept != @work { take_up(kept) }
+  if @saved.value.find(@work.problem) is some(kept) and kept != @current { take_up(kept) }
 }
 
-fn take_up(take kept: Work) {
-  @work = kept
+fn take_up(take kept: Attempt) {
+  @work = kept.work
+  @trouble = kept.trouble
   @history.clear()
   @latest = none
 }
@@ -59,14 +72,39 @@ pub fn toggle_hints() { @wants_hints = not @wants_hints }
 
 pub fn follow_hint() {
   finish_number()
-  if @hinted is some(act) { perform(act) }
+  act = copy @hinted else return
+  carry_out(act)
+  add_trouble(Trouble { show_me_steps: 1 })
 }
 
+// Does something that the parent did by hand.
 pub fn perform(act: Act) {
+  mark: Mark? = if act is :pencil(stroke) { @work.paper.target(stroke) } else { none }
+
+  // A touch screen may leave the focus in a field, though the parent has gone on to something else.
+  if mark != @being_typed { enter_number() }
+  carry_out(act)
+  if act is :pencil(stroke) and stroke.is_number() { @being_typed = mark } else { judge(mark) }
+}
+
+pub fn enter_number() { judge(@being_typed.take()) }
+
+fn judge(made: Mark?) {
+  if made is some(mark) and slips.slip_of(@work, mark) is some(slip) {
+    add_trouble(Trouble { slips: [slip] })
+  }
+}
+
+fn add_trouble(more: Trouble) {
+  @trouble = @trouble.plus(more)
+  save()
+}
+
+fn carry_out(act: Act) {
   before = copy @work
   @work.apply(act)
   if @work == before { return }
-  if not is_retyping(act) { @history.record(before) }
+  if not is_retyping(act) { @history.record(UndoStep { work: before }) }
   note_change(act)
 }
 
@@ -84,19 +122,29 @@ pub fn finish_number() {
 }
 
 pub fn step_back() {
-  if @history.undo(edit @work) { note_change(none) }
+  var step = UndoStep { work: @work }
+  if not @history.undo(edit step) { return }
+  @work = step.work
+  @trouble = @trouble.plus(step.cleared)
+  note_change(none)
 }
 
 pub fn start_over() {
-  @history.record(@work)
+  enter_number()
+  @history.record(UndoStep { work: @work, cleared: @trouble })
   @work = Work(@work.problem)
+  @trouble = Trouble {}
   note_change(none)
 }
 
 fn note_change(act: Act?) {
   @latest = act
-  changed = copy @work
+  save()
+}
+
+fn save() {
+  changed = copy @current
   @saved.change(it => it.keep(changed))
 }
 
-pub fn has_finished(other: Problem) -> Bool { hint.is_done(@saved.value.work_on(other)) }
+pub fn has_finished(other: Problem) -> Bool { hint.is_done(@saved.value.attempt_at(other).work) }

@@ -1,4 +1,5 @@
-import test_tabs { css, open_tab }
+import json
+import test_tabs { BrowserTab, css, open_tab }
 
 with test_tabs
 
@@ -129,4 +130,72 @@ test "a finished example is ticked in the list of sums" {
   for _ in 0..6 { tab.click("Show me") }
   tab.click("New sum")
   expect tab.texts(css(".lesson.done b")) == ["568 − 243"]
+}
+
+fn saved_trouble(tab: BrowserTab) -> Trouble {
+  shelf = json.decode<Shelf>(tab.stored(:local, "place-blocks") else panic("nothing was saved"))
+  shelf.attempt_at(Problem { start: 53, away: 27 }).trouble
+}
+
+test "a typed number is judged only once it's entered or left" {
+  tab = open_tab("/?sum=53-27")
+  tab.click("Cross out 3 ones")
+  for keystrokes in ["1", "13"] { tab.type("New number of ones", keystrokes) }
+  for keystrokes in ["7", "", "4"] { tab.type("Answer: ones", keystrokes) }
+  expect saved_trouble(tab) == Trouble {}
+  match each("enter", "field", "mat") {
+    "enter" => tab.press("enter")
+    "field" => tab.focus("Answer: tens")
+    else => tab.click("Break 1 ten")
+  }
+
+  expect saved_trouble(tab) == Trouble { slips: [:answer_digit] }
+}
+
+test "a number that's undone before it's entered is no slip" {
+  tab = open_tab("/?sum=53-27")
+  tab.type("Answer: ones", "4")
+  tab.press("ctrl+z")
+  tab.focus("Answer: tens")
+  expect saved_trouble(tab) == Trouble {}
+}
+
+test "a number that's left by going Back counts against its own sum" {
+  tab = open_tab("/?sum=58-23")
+  tab.click("New sum")
+  tab.type("Start with", "53")
+  tab.type("Take away", "27")
+  tab.click("Set it out")
+  tab.type("Answer: ones", "4")
+  tab.back()
+  expect saved_trouble(tab) == Trouble { slips: [:upside_down] }
+  expect tab.is_disabled("Start over")
+}
+
+test "Start over clears the trouble, and undoing it keeps what came since too" {
+  tab = open_tab("/?sum=53-27")
+  tab.click("Hint")
+  tab.click("Show me")
+  tab.click("2 tens to take away: add a little 1")
+  for _ in 0..2 { tab.click("Undo") }
+  expect saved_trouble(tab) == Trouble { show_me_steps: 1, slips: [:pay_back] }
+  tab.click("Start over")
+  expect saved_trouble(tab) == Trouble {}
+  tab.click("Show me")
+  tab.type("Answer: ones", "4")
+  for _ in 0..3 { tab.click("Undo") }
+  expect saved_trouble(tab) == Trouble { show_me_steps: 2, slips: [:upside_down, :pay_back] }
+}
+
+test "work that was saved before there were slips opens with none" {
+  tab = open_tab("/?sum=53-27")
+  columns = `[{"answer":4},{"is_paid_back":true},{},{}]`
+  sheet = `{"problem":{"start":53,"away":27},"moves":[{"split":"tens"}],"paper":{"columns":`
+  tab.store(:local, "place-blocks", `{"sheets":[` + sheet + columns + `}}]}`)
+  tab.reload()
+  expect tab.value("Answer: ones") == "4"
+  tab.focus("Answer: ones")
+  tab.click("Take 1 one")
+  expect tab.texts(css("#column-ones .tally b")) == ["12 ones"]
+  expect saved_trouble(tab) == Trouble {}
 }

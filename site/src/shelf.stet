@@ -1,5 +1,6 @@
 // The work that the browser keeps between visits.
 import json { Json }
+import ./attempt { Attempt, Trouble }
 import ./mat { Move }
 import ./paper { Paper }
 import ./problem { Problem }
@@ -8,7 +9,7 @@ import ./work { Work }
 const most_kept = 30
 
 // The mat itself isn't saved. It's rebuilt from the moves, so saved text can't give a wrong one.
-data Sheet { problem: Problem, moves: List<Move>, paper: Paper }
+data Sheet { problem: Problem, moves: List<Move>, paper: Paper, trouble: Trouble = Trouble {} }
 Sheet is Json
 
 // The sum that was changed most recently is last.
@@ -17,16 +18,19 @@ pub Shelf is Json
 
 pub fn Shelf.new() -> Shelf { Shelf {} }
 
-pub fn Shelf.keep(edit self, work: Work) {
+pub fn Shelf.keep(edit self, attempt: Attempt) {
+  Attempt { work, trouble } = attempt
   @sheets.retain(sheet => sheet.problem != work.problem)
-  @sheets.push(Sheet { problem: work.problem, moves: work.moves, paper: work.paper })
+  @sheets.push(Sheet { problem: work.problem, moves: work.moves, paper: work.paper, trouble })
   if @sheets.size > most_kept { _ = @sheets.remove(0) }
 }
 
-pub fn Shelf.find(self, problem: Problem) -> Work? {
+pub fn Shelf.find(self, problem: Problem) -> Attempt? {
   sheet = try @sheets.first_where(sheet => sheet.problem == problem)
-  Work.restore(problem, sheet.moves, sheet.paper)
+  Attempt { work: Work.restore(problem, sheet.moves, sheet.paper), trouble: sheet.trouble }
 }
 
 // A problem that isn't on the shelf starts afresh.
-pub fn Shelf.work_on(self, problem: Problem) -> Work { @find(problem) else Work(problem) }
+pub fn Shelf.attempt_at(self, problem: Problem) -> Attempt {
+  @find(problem) else Attempt { work: Work(problem) }
+}

@@ -1,16 +1,19 @@
 import ./samples { Whim, moved, wander }
 
-test "work comes back as it was left" (problem: Problem, whims: List<Whim>) {
-  work = wander(problem, whims)
+test "work comes back as it was left" (problem: Problem, whims: List<Whim>, trouble: Trouble) {
+  attempt = Attempt { work: wander(problem, whims), trouble }
   var shelf = Shelf()
-  shelf.keep(Work(problem))
-  shelf.keep(work)
-  expect json.decode<Shelf>(json.encode(shelf)).work_on(problem) == work
+  shelf.keep(Attempt { work: Work(problem) })
+  shelf.keep(attempt)
+  expect json.decode<Shelf>(json.encode(shelf)).attempt_at(problem) == attempt
 }
 
 test "only the latest 30 sums are kept" {
   var shelf = Shelf()
-  for away in 1..=31 { shelf.keep(moved(50, away, [:split(:tens)])) }
-  expect shelf.work_on(Problem { start: 50, away: 1 }).is_fresh()
-  expect not shelf.work_on(Problem { start: 50, away: 2 }).is_fresh()
+  for away in 1..=31 {
+    shelf.keep(Attempt { work: moved(50, away, [:split(:tens)]) })
+  }
+
+  expect shelf.attempt_at(Problem { start: 50, away: 1 }).work.is_fresh()
+  expect not shelf.attempt_at(Problem { start: 50, away: 2 }).work.is_fresh()
 }

@@ -20,7 +20,7 @@ pub view Toolbar() {
     <Tool
       icon={icons.rotate_ccw}
       label="Start over"
-      disabled={session.work.is_fresh()}
+      disabled={not session.current.is_started()}
       on.click={session.start_over()}
     />
     <Tool icon={icons.layout_grid} label="New sum" on.click={@is_choosing = true}/>
