@@ -7,6 +7,7 @@ import ./mat_view { MatView }
 import ./paper_view { PaperView }
 import ./partners_view { PartnerList, StrayList }
 import ./session
+import ./strip { Strip }
 import ./toolbar { Toolbar }
 
 // A school can put the page in any folder of its site.
@@ -42,6 +43,7 @@ view Page() {
         "That link doesn't have a sum that the mat can show, so here's another."
       </p>
     }
+    if session.set is not none { <Strip/> }
     <CoachView/>
     <div class="desk" key={session.work.problem.slug()}>
       <MatView/>

@@ -23,7 +23,13 @@ pub view CoachView() {
       <p class="say"><span class="cue">"Say"</span>" "<q>{@speech.say}</q></p>
     </div>
     <div class="buttons">
-      if session.is_done { <OnwardButtons/> } else { <HintButtons/> }
+      if not session.is_done {
+        <HintButtons/>
+      } else if session.set is none {
+        <OnwardButtons/>
+      } else if session.next_sum() is some(next) {
+        <button class="primary" on.click={session.pick(next)}>"Next sum"</button>
+      }
     </div>
   </section>
 }

@@ -9,14 +9,18 @@ import ./lessons { Lesson }
 import ./paper { Mark }
 import ./practice { PracticeSet }
 import ./problem { Problem }
+import ./progress
 import ./shelf { Shelf }
 import ./slips
 import ./work { Act, Work }
 
-// The address says which sum it is, so that a teacher can link to one.
+// The address says which sum or set it is, so that a teacher can link to one.
 live linked = Problem.from_slug(router.query("sum") else "")
-live problem = @linked else Lesson.one_trade.example()
-pub live is_link_damaged = router.query("sum") is not none and @linked is none
+pub live set = PracticeSet.from_slug(router.query("set") else "")
+live problem = if @set is some(set) { open_sum(set) } else { @linked else Lesson.one_trade.example() }
+
+pub live is_link_damaged = (router.query("sum") is not none and @linked is none)
+  or (router.query("set") is not none and @set is none)
 
 live saved = storage.slot("place-blocks", Shelf(), on.outside_change: follow_other_tab())
 
@@ -40,6 +44,29 @@ pub var wants_hints = false
 pub live hinted: Act? = if @wants_hints { hint.next_act(@work) } else { none }
 pub live is_done = hint.is_done(@work)
 
+// One for each sum of the set. The open one is taken from the page, in case it couldn't be saved.
+pub live attempts: List<Attempt> = (@set?.sums else []).map(
+  sum => if sum == @work.problem { @current } else { @saved.value.attempt_at(sum) }
+)
+
+pub fn next_sum() -> Problem? {
+  open = try @attempts.find_where(attempt => attempt.work.problem == @work.problem)
+  @attempts[try progress.next_unfinished(@attempts, open + 1)].work.problem
+}
+
+fn open_sum(set: PracticeSet) -> Problem {
+  if @linked is some(sum) and set.sums.has(sum) { return sum }
+  kept = set.sums.map(sum => @saved.value.attempt_at(sum))
+  set.sums[progress.next_unfinished(kept, 0) else 0]
+}
+
+// Otherwise the page would move on as soon as the sum was done.
+task put_sum_in_address {
+  restart on @set, @linked
+
+  if @set is some(set) and @linked != @problem { router.replace(address_in(set, @problem)) }
+}
+
 task follow_address {
   restart on @problem
 
@@ -61,6 +88,12 @@ fn take_up(take kept: Attempt) {
 }
 
 pub fn go_to(next: Problem) { router.push("?sum={next.slug()}") }
+
+pub fn pick(sum: Problem) {
+  if @set is some(set) and sum != @problem { router.push(address_in(set, sum)) }
+}
+
+fn address_in(set: PracticeSet, sum: Problem) -> Href { "?set={set.slug()}&sum={sum.slug()}" }
 
 pub fn link() -> Text { "{page_address()}?sum={@problem.slug()}" }
 

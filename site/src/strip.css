@@ -1,0 +1,37 @@
+.strip { display: flex; gap: 0.75rem; align-items: center }
+.summary { flex: none; margin: 0; font-weight: 700 }
+
+ol {
+  display: flex;
+  flex: 1;
+  gap: 0.3rem;
+  margin: 0;
+  padding: 0;
+  list-style: none;
+  overflow-x: auto;
+  scrollbar-width: thin;
+  scroll-padding-inline: 2rem;
+}
+
+li { flex: none; margin: 0 }
+
+.pick {
+  display: grid;
+  gap: 0;
+  justify-items: center;
+  padding: 0.2rem 0.6rem;
+  background: var(--card);
+  border: 1px solid var(--border);
+  border-radius: 10px;
+  font-size: 0.9rem;
+  line-height: 1.15;
+  outline-offset: -3px;
+}
+
+.pick small { display: flex; gap: 0.15rem; align-items: center; font-size: 0.75rem }
+.pick :global(svg) { width: 1em; height: 1em }
+.not_started small { color: var(--muted-foreground) }
+.started { background: light-dark(#edf3fa, #1c2633) }
+.done { background: light-dark(#dff5df, #14361f) }
+.pick:hover, .pick[aria-current] { border-color: var(--primary-text) }
+.pick[aria-current] { box-shadow: inset 0 0 0 1px var(--primary-text) }

@@ -1,0 +1,71 @@
+import test_tabs { BrowserTab, css, open_tab }
+
+with test_tabs
+
+fn finish(tab: BrowserTab, steps: Int) {
+  tab.click("Hint")
+  for _ in 0..steps { tab.click("Show me") }
+}
+
+fn open_sum(tab: BrowserTab) -> Text { tab.texts(css(".paper h2"))[0] }
+
+test "Next sum skips those that are done, and goes round to the start" {
+  tab = open_tab("/?set=9-1_9-2_9-3_9-4")
+  expect open_sum(tab) == "9 − 1" and not tab.is_visible("Next sum")
+  expect tab.texts(css(".pick b")) == ["9 − 1", "9 − 2", "9 − 3", "9 − 4"]
+  tab.click("Take 1 one")
+  for label in ["9 − 3: not started", "9 − 2: not started"] {
+    tab.click(label)
+    finish(tab, 2)
+  }
+
+  expect tab.texts(css(".pick small")) == ["started", "done", "done", "not started"]
+  expect tab.texts(css(".summary")) == ["2 of 4 done"]
+  for next in ["9 − 4", "9 − 1"] {
+    tab.click("Next sum")
+    expect open_sum(tab) == next and tab.texts(css("[aria-current] b")) == [next]
+    finish(tab, if next == "9 − 1" { 1 } else { 2 })
+  }
+
+  expect tab.texts(css(".summary")) == ["4 of 4 done"] and not tab.is_visible("Next sum")
+}
+
+test "the link opens the first sum that isn't done, but a reload stays where it was" {
+  tab = open_tab("/?set=9-1_9-2")
+  finish(tab, 2)
+  tab.reload()
+  expect open_sum(tab) == "9 − 1"
+  tab.visit("/?set=9-1_9-2")
+  expect open_sum(tab) == "9 − 2"
+  finish(tab, 2)
+  tab.reload()
+  expect open_sum(tab) == "9 − 2"
+  tab.visit(each("/?set=9-1_9-2", "/?set=9-1_9-2&sum=9-3"))
+  expect open_sum(tab) == "9 − 1" and tab.count(css(".alert")) == 0
+}
+
+test "choosing a sum leaves the set, and Back returns to it with the same work" {
+  tab = open_tab("/?set=58-23_403-168")
+  tab.click("403 − 168: not started")
+  tab.click("New sum")
+  tab.click(css(".lesson b", text: "403 − 168"))
+  expect tab.count(css(".strip")) == 0 and tab.address() == "/?sum=403-168"
+  tab.click("Break 1 hundred")
+  tab.back()
+  expect tab.texts(css(".pick small")) == ["not started", "started"]
+}
+
+test "a damaged set's link gives a warning and no strip" {
+  tab = open_tab("/?set={each("58-23_20-30", "58-23_58-23", "")}")
+  expect tab.has_text(css(".alert"), "That link doesn't have a sum")
+  expect tab.count(css(".strip")) == 0
+}
+
+test "the strip follows another tab's work, without moving this tab to another sum" {
+  (first, second) = (open_tab("/?set=9-1_9-2_9-3"), open_tab("/?sum=9-1"))
+  finish(second, 2)
+  second.visit("/?sum=9-3")
+  second.click("Take 1 one")
+  expect first.texts(css(".pick small")) == ["done", "not started", "started"]
+  expect open_sum(first) == "9 − 1"
+}
