@@ -67,6 +67,13 @@ task put_sum_in_address {
   if @set is some(set) and @linked != @problem { router.replace(address_in(set, @problem)) }
 }
 
+task protect_set {
+  restart on @set
+
+  opened = copy @set else return
+  @saved.change(it => it.open_set(opened))
+}
+
 task follow_address {
   restart on @problem
 

@@ -3,6 +3,7 @@ import json { Json }
 import ./attempt { Attempt, Trouble }
 import ./mat { Move }
 import ./paper { Paper }
+import ./practice { PracticeSet }
 import ./problem { Problem }
 import ./work { Work }
 
@@ -13,16 +14,28 @@ data Sheet { problem: Problem, moves: List<Move>, paper: Paper, trouble: Trouble
 Sheet is Json
 
 // The sum that was changed most recently is last.
-pub type Shelf { sheets: List<Sheet> = [] }
+pub type Shelf { sheets: List<Sheet> = [], last_set: List<Problem> = [] }
 pub Shelf is Json
 
 pub fn Shelf.new() -> Shelf { Shelf {} }
 
+pub fn Shelf.open_set(edit self, set: PracticeSet) { @last_set = set.sums }
+
 pub fn Shelf.keep(edit self, attempt: Attempt) {
+  // Working on one sum never costs a family another from the set that they last opened.
+  claim @last_set == old @last_set
+  claim every sheet in old @sheets {
+    if @last_set.has(sheet.problem) and sheet.problem != attempt.work.problem { @sheets.has(sheet) }
+  }
+
   Attempt { work, trouble } = attempt
   @sheets.retain(sheet => sheet.problem != work.problem)
+  if @sheets.size >= most_kept
+      and @sheets.find_where(sheet => not @last_set.has(sheet.problem)) is some(oldest) {
+    _ = @sheets.remove(oldest)
+  }
+
   @sheets.push(Sheet { problem: work.problem, moves: work.moves, paper: work.paper, trouble })
-  if @sheets.size > most_kept { _ = @sheets.remove(0) }
 }
 
 pub fn Shelf.find(self, problem: Problem) -> Attempt? {
