@@ -4,6 +4,7 @@ import widgets/toasts
 import ./carrying { CarriedBlock }
 import ./coach_view { CoachView }
 import ./mat_view { MatView }
+import ./note_view { NoteDialog }
 import ./paper_view { PaperView }
 import ./partners_view { PartnerList, StrayList }
 import ./session
@@ -51,6 +52,7 @@ view Page() {
       <StrayList/>
       <PartnerList/>
     </div>
+    <NoteDialog/>
     <CarriedBlock/>
     <toasts.ToastList/>
   </main>

@@ -2,6 +2,7 @@
 import icons { Icon }
 import ./coach
 import ./lessons
+import ./note_view { NoteButton }
 import ./session
 
 pub view CoachView() {
@@ -29,6 +30,8 @@ pub view CoachView() {
         <OnwardButtons/>
       } else if session.next_sum() is some(next) {
         <button class="primary" on.click={session.pick(next)}>"Next sum"</button>
+      } else {
+        <NoteButton class="primary"/>
       }
     </div>
   </section>

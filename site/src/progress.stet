@@ -1,6 +1,7 @@
-// How far a family has got with a set. Each function takes the set's attempts, in order.
+// How far a family has got with a set.
 import ./attempt { Attempt }
 import ./hint
+import ./slips { Slip }
 
 pub table State | words: Str {
   not_started   | "not started"
@@ -37,4 +38,17 @@ pub fn next_unfinished(attempts: [Attempt], from: Size) -> Size? {
   }
 
   attempts.find_where(attempt => not hint.is_done(attempt.work))
+}
+
+pub fn note(attempts: [Attempt]) -> Text {
+  "Subtraction practice: {summary(attempts)}\n{attempts.map(note_line).join("\n")}"
+}
+
+fn note_line(attempt: Attempt) -> Text {
+  trouble = attempt.trouble
+  var line = "{attempt.work.problem.title()}: {state_of(attempt).words}."
+  if trouble.show_me_steps > 0 { line.add(" Show me: {trouble.show_me_steps}.") }
+  kinds = Slip.all.filter(slip => trouble.slips.has(slip))
+  if not kinds.is_empty() { line.add(" Slips: {kinds.map(slip => slip.words).join(", ")}.") }
+  line
 }

@@ -1,5 +1,6 @@
 // The strip that shows how far each sum of a set has got.
 import icons { Icon }
+import ./note_view { NoteButton }
 import ./progress
 import ./session
 
@@ -32,5 +33,6 @@ pub view Strip() {
         </li>
       }
     </ol>
+    <NoteButton/>
   </section>
 }

@@ -1,0 +1,138 @@
+import test_tabs { BrowserTab, css, open_tab }
+
+with test_tabs
+
+const the_set = "/?set=58-23_53-27_403-168"
+
+const halfway_note: List<Text> = [
+  "Subtraction practice: 1 of 3 done",
+  "58 − 23: done. Show me: 4.",
+  "53 − 27: started. Slips: upside down, pay back.",
+  "403 − 168: not started.",
+]
+
+fn copied_note(tab: BrowserTab) -> List<Text> {
+  tab.click(css(".strip > button"))
+  tab.click("Copy note")
+  note = tab.copied() else panic("nothing was copied")
+  expect tab.texts(css(".note")) == [note.replace("\n", " ")]
+  tab.click("Close")
+  note.split('\n').list().map(line => "{line}")
+}
+
+fn get_halfway() -> BrowserTab {
+  tab = open_tab(the_set)
+  tab.click("Hint")
+  for _ in 0..4 { tab.click("Show me") }
+  tab.click("Next sum")
+  tab.click("2 tens to take away: add a little 1")
+  tab.click("Undo")
+  tab.type("Answer: ones", "4")
+  tab.press("enter")
+  tab.click("Erase Ones: wrote 4 in the answer")
+  tab.click("Break 1 ten")
+  tab.reload()
+  tab
+}
+
+test "the note has slips that were undone or erased, after a reload" {
+  tab = get_halfway()
+  expect tab.texts(css(".paper h2")) == ["53 − 27"]
+  expect copied_note(tab) == halfway_note
+}
+
+test "a paper that's written before its blocks has no slips, and Start over can be undone" {
+  tab = get_halfway()
+  tab.click("403 − 168: not started")
+  for (digit, place, number) in [(4, "hundreds", "3"), (0, "tens", "9"), (3, "ones", "1")] {
+    tab.click("Cross out {digit} {place}")
+    tab.type("New number of {place}", number)
+  }
+
+  tab.type("New number of ones", "13")
+  for (place, digit) in [("hundreds", "2"), ("tens", "3"), ("ones", "5")] {
+    tab.type("Answer: {place}", digit)
+  }
+
+  for block in ["hundred", "ten"] { tab.click("Break 1 {block}") }
+  for (block, times) in [("hundred", 1), ("ten", 6), ("one", 8)] {
+    for _ in 0..times { tab.click("Take 1 {block}") }
+  }
+
+  expect copied_note(tab)[3] == "403 − 168: done."
+  expect tab.texts(css(".summary")) == ["2 of 3 done"]
+  tab.click("Next sum")
+  expect tab.texts(css(".paper h2")) == ["53 − 27"]
+  tab.click("58 − 23: done")
+  tab.click("Start over")
+  expect copied_note(tab)[..2] == ["Subtraction practice: 1 of 3 done", "58 − 23: not started."]
+  tab.click("Undo")
+  expect copied_note(tab)[1] == "58 − 23: done. Show me: 4."
+}
+
+test "trouble with a sum outside the set is in the set's note" {
+  tab = open_tab("/?sum=53-27")
+  tab.click("Hint")
+  tab.click("Show me")
+  tab.click("Cross out 3 ones")
+  tab.type("New number of ones", "10")
+  if each(true, false) { tab.press("enter") } else { tab.focus("Hide hints") }
+  tab.type("New number of ones", "13")
+  tab.type("Answer: ones", "7")
+  tab.focus("Hide hints")
+  tab.visit(the_set)
+  expect tab.texts(css(".paper h2")) == ["58 − 23"]
+  expect copied_note(tab)[2] == "53 − 27: started. Show me: 1. Slips: top number, answer digit."
+}
+
+test "the set's work outlasts 30 other sums" {
+  set_time_limit(120s)
+  tab = get_halfway()
+  for start in 101..=130 {
+    tab.visit("/?sum={start}-1")
+    tab.click("Break 1 hundred")
+  }
+
+  tab.visit(the_set)
+  expect tab.texts(css(".paper h2")) == ["53 − 27"]
+  expect tab.texts(css("#column-ones .tally b")) == ["13 ones"]
+  expect copied_note(tab) == halfway_note
+  for (start, tens) in [(101, "0 tens"), (102, "0 tens"), (103, "10 tens")] {
+    tab.visit("/?sum={start}-1")
+    expect tab.texts(css("#column-tens .tally b")) == [tens]
+  }
+}
+
+test "taking too many is no slip, though the coach says so" {
+  tab = open_tab(the_set)
+  for _ in 0..5 { tab.click("Take 1 one") }
+  expect tab.texts(css(".lead")) == ["Too many ones were taken."]
+  expect copied_note(tab)[1] == "58 − 23: started."
+}
+
+test "two tabs agree on the trouble, even when the work is the same" {
+  (first, second) = (open_tab(the_set), open_tab(the_set))
+  for tab in [first, second] {
+    tab.click("Hint")
+    tab.click("Show me")
+    tab.click("Undo")
+  }
+
+  first.click("Cross out 5 tens")
+  first.click("Undo")
+  for tab in [first, second] {
+    expect copied_note(tab)[1] == "58 − 23: started. Show me: 2. Slips: top number."
+  }
+
+  second.click("Start over")
+  expect copied_note(first)[1] == "58 − 23: not started."
+}
+
+test "the coach offers the note when the whole set is done" {
+  tab = open_tab("/?set=7-7")
+  tab.click("Hint")
+  for _ in 0..2 { tab.click("Show me") }
+  expect tab.texts(css(".coach button")) == ["Note for the teacher"]
+  tab.click(css(".coach button"))
+  expect tab.texts(css(".note")) == ["Subtraction practice: 1 of 1 done 7 − 7: done. Show me: 2."]
+}
