@@ -26,3 +26,20 @@ hgroup p { margin: 0.15rem 0 0 }
   hgroup p { display: none }
   .desk { grid-template-columns: minmax(0, 1fr); gap: 0.6rem }
 }
+
+/* On a phone, the strip takes the title's place. */
+@media (max-width: 600px) {
+  main { gap: 0.3rem; padding-top: 0.2rem }
+  header { gap: 0 }
+  .in-set hgroup { position: absolute; clip-path: inset(50%) }
+  .desk { gap: 0.3rem }
+}
+
+/* On a laptop, the paper is shorter than the mat, which leaves room for an explanation. */
+@media (min-width: 1001px) and (max-height: 900px) {
+  main { gap: 0.5rem; padding-top: 0.5rem }
+  h1 { font-size: 1.5rem }
+  .in-set hgroup p { display: none }
+  .desk { grid-template: auto auto 1fr / minmax(0, 1fr) 40%; gap: 0.5rem 1.25rem }
+  .desk > :global(.mat) { grid-area: 1 / 1 / 3 }
+}

@@ -32,7 +32,7 @@ view Page() {
   }
 
   <main on.keydown={if @listener.press(event, [@command]) is some(shortcut) { run(shortcut) }}>
-    <header>
+    <header class.in-set={session.set is not none}>
       <hgroup>
         <h1>"Subtraction with place blocks"</h1>
         <p>"The way your child does it at school, one trade at a time."</p>

@@ -37,6 +37,10 @@ p { margin: 0; line-height: 1.4 }
   .done { justify-content: start; gap: 2rem }
 }
 
+@media (min-width: 1001px) and (max-height: 900px) {
+  .coach { min-height: 5rem; padding-block: 0.2rem }
+}
+
 @media (max-width: 1000px) {
   .lead { font-size: 1rem }
   .say { font-size: 0.9rem }
@@ -47,12 +51,13 @@ p { margin: 0; line-height: 1.4 }
 }
 
 @media (max-width: 600px) {
-  .coach { gap: 0.5rem; min-height: 8.1rem; padding-inline: 0.7rem }
-  p { line-height: 1.25 }
-  .lead { font-size: 0.92rem }
-  .done .lead { font-size: 1.15rem }
-  .say { font-size: 0.85rem }
-  .buttons { flex-direction: column }
-  .buttons button { padding-inline: 0.6rem; font-size: 0.85rem }
+  .coach { gap: 0.5rem; min-height: 5.6rem; padding: 0.2rem 0.6rem }
+  p { line-height: 1.2 }
+  .lead { font-size: 0.85rem }
+  .done .lead { font-size: 0.95rem; line-height: 1.15 }
+  .say { font-size: 0.8rem }
+  .buttons { flex-direction: column; gap: 0.25rem }
+  .buttons :global(button) { min-height: 2.25rem; padding: 0 0.4rem; font-size: 0.8rem }
   .buttons :global(svg) { display: none }
+  .done .buttons :global(button) { max-width: 5.5rem; line-height: 1.15; white-space: normal }
 }

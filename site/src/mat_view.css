@@ -110,3 +110,20 @@
   .balance { font-size: 0.85rem }
   .balance b { font-size: 1rem }
 }
+
+/* A phone has to show the paper too. */
+@media (max-width: 600px) {
+  .tally { padding: 0.25rem 0 0; line-height: 1.15 }
+  .blocks { max-width: clamp(66px, 100svh - 598px, 120px) }
+  .moves { padding-bottom: 0.2rem }
+  .move { min-height: 32px }
+  .tray { gap: 0.1rem; min-height: 54px; padding-block: 0.25rem 0.1rem }
+  .slot, .place-ones .slot { width: 11px; height: 11px }
+  .place-tens .slot { width: 6px; height: 26px }
+  .taken { line-height: 1.1 }
+  .balance { padding: 0.1rem; line-height: 1.2 }
+
+  /* With fewer columns, the buttons fit in one row, and the blocks get the room. */
+  .unused ~ .place .blocks { max-width: clamp(92px, 100svh - 572px, 120px) }
+  .unused ~ .place .move { flex-basis: 0; order: 0; min-height: 38px }
+}

@@ -125,3 +125,25 @@ input {
   .tops { min-height: 6.8rem }
   h2 { font-size: 1rem }
 }
+
+/* Where height is short, the sum is smaller, and its title and help go beside it. */
+@media (max-width: 600px), (min-width: 1001px) and (max-height: 900px) {
+  .paper { grid-template: auto 1fr / minmax(0, 1fr) 28%; gap: 0.25rem 0.5rem; padding: 0.5rem }
+  h2 { font-size: 1rem }
+  .sum { grid-area: 1 / 1 / 3; grid-template-columns: 1.2rem; padding-bottom: 0 }
+  abbr { line-height: 1.25 }
+  .tops { min-height: 6.65rem; padding-top: 0.4rem }
+  .figure, .minus { font-size: 2rem; line-height: 2.25rem }
+  .penciled { font-size: 1.3rem; line-height: 2rem }
+  sub.penciled { font-size: 1rem }
+  input { height: 2rem; min-height: 0 }
+  .answer { margin-top: 0.4rem }
+  .answer input { height: 2.5rem; font-size: 1.8rem }
+}
+
+@media (max-width: 600px) {
+  .paper { padding-block: 0.3rem }
+  h2 { font-size: 0.9rem }
+  .how { font-size: 0.75rem }
+  .tags { --tag-size: 0.65rem; right: 0 }
+}

@@ -47,6 +47,12 @@ q { grid-column: 1 / -1 }
   .partners { grid-area: 2 / 1 }
 }
 
+@media (min-width: 1001px) and (max-height: 900px) {
+  h2 { margin-bottom: 0.25rem; font-size: 1.05rem }
+  .partners { grid-area: 3 / 1; padding-top: 0.5rem }
+  .strays { grid-area: 2 / 2 / 4 }
+}
+
 @media (max-width: 600px) {
   section { padding-top: 0.5rem }
   .partners li { grid-template-columns: auto 1fr }

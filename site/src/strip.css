@@ -35,3 +35,20 @@ li { flex: none; margin: 0 }
 .done { background: light-dark(#dff5df, #14361f) }
 .pick:hover, .pick[aria-current] { border-color: var(--primary-text) }
 .pick[aria-current] { box-shadow: inset 0 0 0 1px var(--primary-text) }
+
+@media (max-width: 600px) {
+  .strip { gap: 0.3rem }
+  .summary { max-width: 3.2rem; font-size: 0.8rem; line-height: 1.15; text-align: center }
+  .pick { padding: 0.15rem 0.35rem; font-size: 0.8rem }
+  .pick small { font-size: 0.7rem }
+
+  .strip > :global(button) {
+    flex: none;
+    width: 5.2rem;
+    min-height: 2.1rem;
+    padding: 0 0.2rem;
+    font-size: 0.75rem;
+    line-height: 1.15;
+    white-space: normal;
+  }
+}

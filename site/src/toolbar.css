@@ -2,5 +2,5 @@
 
 @media (max-width: 600px) {
   .toolbar { width: 100%; justify-content: space-between; gap: 0 }
-  button { gap: 0.25rem; padding-inline: 0.25rem; font-size: 0.85rem }
+  button { gap: 0.25rem; min-height: 2rem; padding: 0 0.25rem; font-size: 0.85rem }
 }
