@@ -9,7 +9,9 @@ pub Trouble is Json
 
 pub fn Trouble.plus(self, more: Trouble) -> Trouble {
   claim result.show_me_steps == @show_me_steps + more.show_me_steps
-  claim every slip: Slip { result.slips.has(slip) == (@slips.has(slip) or more.slips.has(slip)) }
+  claim every slip: Slip {
+    result.slips.has(slip) == (@slips.has(slip) or more.slips.has(slip))
+  }
 
   Trouble {
     show_me_steps: @show_me_steps + more.show_me_steps,

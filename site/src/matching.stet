@@ -66,10 +66,72 @@ pub fn History.longest_reading(self, numbers: [Int]) -> List<Stage> {
 
 // Whether these numbers, and some other after them, all have stages.
 pub fn History.can_go_on(self, numbers: [Int]) -> Bool {
+  claim result == any reading: List<Stage> {
+    any next: Stage { @goes_on(numbers, reading, next) }
+  }
+
+  candidates = @possible_numbers()
+  for at, number in candidates {
+    invariant every reading: List<Stage> {
+      every next: Stage {
+        if @goes_on(numbers, reading, next) {
+          every tried in candidates[..at] { not @holds(next, tried) }
+        }
+      }
+    }
+
+    longer = numbers + [number]
+    found = @longest_reading(longer)
+    if found.size > numbers.size {
+      prove @goes_on(numbers, found[..numbers.size], end(found))
+      return true
+    }
+
+    prove every reading: List<Stage> {
+      every next: Stage {
+        if @goes_on(numbers, reading, next) and @holds(next, number) {
+          @is_reading(longer, reading + [next])
+        }
+      }
+    }
+  }
+
+  prove every reading: List<Stage> {
+    every next: Stage {
+      if @goes_on(numbers, reading, next) {
+        candidates.has(@printed + @left[next.left] + @right[next.right])
+      }
+    }
+  }
+
+  false
+}
+
+fn History.possible_numbers(self) -> List<Int> {
+  claim every left in @left {
+    every right in @right { result.has(@printed + left + right) }
+  }
+
   (lefts, rights) = (Set.of(@left).keys(), Set.of(@right).keys())
-  lefts.any(left => rights.any(right => {
-    @longest_reading(numbers + [@printed + left + right]).size > numbers.size
-  }))
+  var numbers = List<Int>()
+  for at, left in lefts {
+    invariant every done in lefts[..at] {
+      every right in rights { numbers.has(@printed + done + right) }
+    }
+
+    numbers.append(rights.map(right => @printed + left + right))
+  }
+
+  Set.of(numbers).keys()
+}
+
+pub spec fn History.goes_on(self, numbers: [Int], reading: [Stage], next: Stage) -> Bool {
+  @is_reading(numbers, reading)
+    and reading.size == numbers.size
+    and end(reading).leads_to(next)
+    and next.left < @left.size
+    and next.right < @right.size
+    and not @holds(next, numbers.last() else @printed)
 }
 
 // Adds a stage for one more number, in each way that could matter.

@@ -2,7 +2,7 @@
 import ./mat { Move }
 import ./matching { History, Stage, stage_at }
 import ./paper { Mark }
-import ./places { Place }
+import ./places { Number, Place }
 import ./route
 import ./school
 import ./work { Work }
@@ -116,7 +116,24 @@ pub fn unwritten(work: Work, place: Place) -> List<Step> {
 
 // Whether one more number could be written above a column, and have a partner.
 pub fn has_more_to_show(work: Work, place: Place) -> Bool {
+  claim result == could_show_more(work, place)
+
   history(work, place).can_go_on(rewrites(work, place))
+}
+
+spec fn could_show_more(work: Work, place: Place) -> Bool {
+  any stages: List<Stage> {
+    any next: Stage { is_next_stage(work, place, stages, next) }
+  }
+}
+
+// All the new numbers have stages, and at one that's further on the column holds something else.
+spec fn is_next_stage(work: Work, place: Place, stages: [Stage], next: Stage) -> Bool {
+  follows_the_mat(work, place, stages)
+    and stages.size == work.paper.column(place).rewrites.size
+    and matching.end(stages).leads_to(next)
+    and next.leads_to(last_stage(work))
+    and held_at(work, place, next) != shown(work, place, stages.size)
 }
 
 // An answer digit counts the blocks that are left once its column is dealt with. One that's true

@@ -55,10 +55,52 @@ fn add(edit sums: List<Problem>, sum: Problem) {
 pub fn PracticeSet.slug(self) -> Text { @sums.map(sum => sum.slug()).join("_") }
 
 pub fn PracticeSet.from_slug(slug: Str) -> PracticeSet? {
+  // A set's link gives back exactly its sums, in order.
+  claim every set: PracticeSet {
+    if slug == set.slug() { result?.sums == set.sums }
+  }
+
+  pieces = slug.split('_').list()
+  prove every set: PracticeSet {
+    if slug == set.slug() { are_slugs_of(pieces, set.sums) }
+  } by {
+    if slug == set.slug() { a_link_has_each_slug(set, pieces) }
+  }
+
   var sums = List<Problem>()
-  for piece in slug.split('_').list() {
+  for at, piece in pieces {
+    invariant are_slugs_of(pieces[..at], sums)
+
     add(edit sums, try Problem.from_slug(piece)) catch Fault(_) { return none }
   }
 
   PracticeSet { sums }
+}
+
+spec fn are_slugs_of(pieces: [Str], sums: [Problem]) -> Bool {
+  pieces.size == sums.size and every at, sum in sums { Problem.from_slug(pieces[at]) == sum }
+}
+
+proof fn a_link_has_each_slug(set: PracticeSet, pieces: [Str]) {
+  require pieces == set.slug().parts('_')
+  claim are_slugs_of(pieces, set.sums)
+
+  prove every sum in set.sums {
+    Problem.from_slug(sum.slug()) == sum and not sum.slug().has('_')
+  } by {
+    problem.a_slug_reads_back(sum)
+  }
+
+  joined_slugs_come_apart(set.sums.map(sum => sum.slug()))
+}
+
+proof fn joined_slugs_come_apart(slugs: [Text]) {
+  require not slugs.is_empty() and every slug in slugs { not slug.has('_') }
+  claim slugs.join("_").parts('_') == slugs
+
+  if slugs.size > 1 {
+    earlier = slugs[..slugs.size - 1]
+    joined_slugs_come_apart(earlier)
+    parts_join(earlier.join("_"), '_', slugs[slugs.size - 1])
+  }
 }

@@ -27,10 +27,12 @@ pub fn next_unfinished(attempts: [Attempt], from: Size) -> Size? {
   require from <= attempts.size
   claim (result is none) == attempts.all(attempt => hint.is_done(attempt.work))
   claim if result is some(next) {
-    next < attempts.size and not hint.is_done(attempts[next].work) and every at, attempt in attempts {
-      is_passed = if next >= from { from <= at < next } else { at >= from or at < next }
-      if is_passed { hint.is_done(attempt.work) }
-    }
+    next < attempts.size
+      and not hint.is_done(attempts[next].work)
+      and every at, attempt in attempts {
+        is_passed = if next >= from { from <= at < next } else { at >= from or at < next }
+        if is_passed { hint.is_done(attempt.work) }
+      }
   }
 
   for at in from..attempts.size {
@@ -49,6 +51,9 @@ fn note_line(attempt: Attempt) -> Text {
   var line = "{attempt.work.problem.title()}: {state_of(attempt).words}."
   if trouble.show_me_steps > 0 { line.add(" Show me: {trouble.show_me_steps}.") }
   kinds = Slip.all.filter(slip => trouble.slips.has(slip))
-  if not kinds.is_empty() { line.add(" Slips: {kinds.map(slip => slip.words).join(", ")}.") }
+  if not kinds.is_empty() {
+    line.add(" Slips: {kinds.map(slip => slip.words).join(", ")}.")
+  }
+
   line
 }

@@ -17,7 +17,12 @@ import ./work { Act, Work }
 // The address says which sum or set it is, so that a teacher can link to one.
 live linked = Problem.from_slug(router.query("sum") else "")
 pub live set = PracticeSet.from_slug(router.query("set") else "")
-live problem = if @set is some(set) { open_sum(set) } else { @linked else Lesson.one_trade.example() }
+
+live problem = if @set is some(set) {
+  open_sum(set)
+} else {
+  @linked else Lesson.one_trade.example()
+}
 
 pub live is_link_damaged = (router.query("sum") is not none and @linked is none)
   or (router.query("set") is not none and @set is none)
@@ -45,9 +50,11 @@ pub live hinted: Act? = if @wants_hints { hint.next_act(@work) } else { none }
 pub live is_done = hint.is_done(@work)
 
 // One for each sum of the set. The open one is taken from the page, in case it couldn't be saved.
-pub live attempts: List<Attempt> = (@set?.sums else []).map(
-  sum => if sum == @work.problem { @current } else { @saved.value.attempt_at(sum) }
-)
+pub live attempts: List<Attempt> = (@set?.sums else []).map(sum => if sum == @work.problem {
+  @current
+} else {
+  @saved.value.attempt_at(sum)
+})
 
 pub fn next_sum() -> Problem? {
   open = try @attempts.find_where(attempt => attempt.work.problem == @work.problem)

@@ -3,6 +3,7 @@ import json { Json }
 import ./hint
 import ./pairing
 import ./paper { Mark }
+import ./places { Number, Place }
 import ./reasons
 import ./school
 import ./work { Work }
@@ -54,4 +55,22 @@ fn begins_a_detour(work: Work, mark: Mark) -> Bool {
   level == work.paper.column(place).rewrites.size
     and (pairing.has_more_to_show(work, place)
       or pairing.has_more_to_show(hint.with_mat_finished(work), place))
+}
+
+// A crossing-out is never blamed if the number that's then written above it has a partner.
+pub proof fn a_crossing_is_as_good_as_its_number(
+  crossed: Work,
+  written: Work,
+  place: Place,
+  number: Number,
+) {
+  spec numbers = crossed.paper.column(place).rewrites
+
+  require written.problem == crossed.problem and written.moves == crossed.moves
+  require written.paper.column(place).rewrites == numbers + [number]
+  require pairing.has_partner(written, :rewrite(place, numbers.size))
+
+  claim slip_of(crossed, :crossing(place, numbers.size)) is none
+
+  pairing.a_paired_number_was_left_to_show(crossed, written, place, number)
 }
