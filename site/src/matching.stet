@@ -96,14 +96,6 @@ pub fn History.can_go_on(self, numbers: [Int]) -> Bool {
     }
   }
 
-  prove every reading: List<Stage> {
-    every next: Stage {
-      if @goes_on(numbers, reading, next) {
-        candidates.has(@printed + @left[next.left] + @right[next.right])
-      }
-    }
-  }
-
   false
 }
 

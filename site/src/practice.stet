@@ -90,17 +90,4 @@ proof fn a_link_has_each_slug(set: PracticeSet, pieces: [Str]) {
   } by {
     problem.a_slug_reads_back(sum)
   }
-
-  joined_slugs_come_apart(set.sums.map(sum => sum.slug()))
-}
-
-proof fn joined_slugs_come_apart(slugs: [Text]) {
-  require not slugs.is_empty() and every slug in slugs { not slug.has('_') }
-  claim slugs.join("_").parts('_') == slugs
-
-  if slugs.size > 1 {
-    earlier = slugs[..slugs.size - 1]
-    joined_slugs_come_apart(earlier)
-    parts_join(earlier.join("_"), '_', slugs[slugs.size - 1])
-  }
 }

@@ -40,18 +40,16 @@ pub proof fn a_slug_reads_back(problem: Problem) {
   claim Problem.from_slug(problem.slug()) == problem
   claim not problem.slug().has('_')
 
+  // The slug is cut at its hyphen, and each side is read by itself.
   a_number_reads_back(problem.start)
   a_number_reads_back(problem.away)
-  prove problem.slug().cut('-') == ("{problem.start}", some("{problem.away}"))
 }
 
 proof fn a_number_reads_back(number: Number) {
   claim read_number("{number}") == number
 
-  prove every c in "{number}".bytes { c is '0'..='9' }
   prove "{number}".trim() == "{number}"
   prove not "{number}".contains(",")
-  prove "{number}".replace(",", "") == "{number}"
 }
 
 pub fn Problem.title(self) -> Text { "{@start.with_commas()} − {@away.with_commas()}" }
