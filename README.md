@@ -86,6 +86,17 @@ Chromium.
   the mat's, a bigger block that's to be broken exists, and no slip is blamed on a right number.
 - A stroke makes or erases its own mark, unless it's a new number with no crossing-out under it. It
   leaves every other mark alone, apart from those built on that one (paper.stet).
+- A mark that belongs in the school's sum, or that has a partner, is never a slip. Nor is a
+  crossing-out, if the number that's then written above it has a partner. Every mistake is a slip of
+  its own kind, except a crossing-out above which some number would have a partner, now or once the
+  mat is finished (slips.stet). Choosing the moment at which a mark is judged is only tested.
+- The state that the strip and the note give a sum is "done" just if its work is done, and "1 of 3
+  done" counts just those. The search for the next sum passes only sums that are done, and finds
+  none just if all are (progress.stet). Fetching each sum's work is only tested.
+- A set has 1 to 12 different sums, and the text after `?set=` in its link reads back as exactly
+  those sums, in order (practice.stet). Reading the lines that the teacher typed is only tested.
+- Saving one sum never drops another that's in the set which the browser has as last opened
+  (shelf.stet). Recording that set, and keeping to 30, are only tested.
 
 The proofs are about calls that return, and assume that adding up the blocks doesn't overflow. They
 stop at the functions that the views call, so none says what's drawn or which move a control makes.
@@ -95,7 +106,12 @@ stop at the functions that the views call, so none says what's drawn or which mo
 - That following all the hints, pencil ones included, comes to an end, and that a mark made on a
   hint has a partner at once. Both are tried on generated wanderings.
 - The order of the hints, which reason a wrong mark gets if several fit, and all the wording.
-- The list of moves and their marks, everything that's drawn, and dragging, Undo, links and saving.
+- The list of moves and their marks, everything that's drawn, and dragging, Undo, addresses and
+  saving.
+- That a number for a join that's still to come gives no slip. It's tried on generated detours.
+- Which marks share a card, the note's text, and refusing a set's bad lines or a damaged link.
+- That slips and Show me steps outlast erasing, Undo and a reload, and are the same in two tabs.
+- That the page fits a 390 by 664 phone and a 1366 by 650 laptop.
 
 ### Checked as it runs
 
@@ -127,9 +143,14 @@ stop at the functions that the views call, so none says what's drawn or which mo
 - A column's early crossings-out and new numbers share one calm card, without Erase. A right answer
   digit that's early gets a calm card of its own.
 - With hints off, the coach says that too many were taken whenever a tray has too many.
+- A typed number is also made when the parent does something else on the mat or the paper, or goes
+  to another sum, since a touch screen may leave the focus in its field. One that's still being typed
+  at a reload stays on the paper, but is no slip. Nor is passing through a field without typing.
 - Undoing Start over adds the slips and Show me steps that it cleared to any that came since.
 - In a set, the address also names the open sum, as in `&sum=53-27`. One that isn't in the set is
   ignored. An empty place in a set's link, as in `?set=58-23_`, counts as damage.
+- A long strip scrolls sideways. On a phone it takes the title's place, and the paper has room for
+  two new numbers in a column. A third, or a very full tray, makes the page scroll.
 
 ## The code
 
@@ -137,13 +158,15 @@ It's all in site/src.
 
 | Part | Files |
 |-|-|
-| Rules | places, problem, mat, paper, work, route, matching, pairing, hint, lessons, drops, layout, shelf |
+| Rules | places, problem, mat, paper, work, route, matching, pairing, hint, lessons, drops, layout, shelf, slips, attempt, practice, progress |
 | Only for proofs | school, and those in proofs/ |
-| Words | reasons, story, coach |
-| State | session, carrying |
-| Views | app, toolbar, chooser, guide, modal, blocks, tags, and those that end in _view |
+| Words | reasons, cards, story, coach |
+| State | session, carrying, copying |
+| Views | app, toolbar, chooser, set_maker, strip, guide, modal, blocks, tags, and those that end in _view |
 
 It uses Stet's look, icons, dialog, toasts, shortcuts, extra/undo, and the drag helper of
 extra/sortable. It leaves out extra/sortable's lists, since a dropped block is traded and not
 reordered. It leaves out extra/data_table too: the moves are a short story in a fixed order, with
-nothing to sort or search, and the written sum is a drawing of one calculation.
+nothing to sort or search, and the written sum is a drawing of one calculation. The strip doesn't use
+widgets/tabs, whose arrow keys select as they go: picking a sum changes the address and empties Undo,
+so it should take a press.
