@@ -12,26 +12,24 @@ Chromium.
     stet test --thorough --scripts
     stet release                      # writes the site to site/dist
 
-## Open question for the owner
-
-- Should the page stop calling this crossing-out a mistake? On 58 − 23, break a ten, join it back,
-  and only then cross out the 5 to write 4. Until the 4 is written, the page counts the crossing-out
-  as a mistake, which would make it a slip. But right marks written late must give none, so the note
-  leaves it out. Its card is as it was.
-
 ## Using it
 
 - **On the mat,** use Break, Join and Take, or drag a block right, left or down. Tapping a column's
   blocks takes one, and tapping its tray puts one back.
 - **On the paper,** tap a top number to cross it out, and type the new one. Type the answer under
   the line. A letter shows which trade a mark belongs to, and a ? that it has no partner.
+- **A right number needs no Enter,** even if it's early. After a top number, the cursor goes to the
+  leftmost crossing-out that has no number yet. After an answer digit, if the mat is finished, it goes
+  to the nearest empty box, or the left one in a tie, and skips zeros at the front. Otherwise no field
+  has it, and Tab goes on from the same place. A wrong number stays in its field. Tapping into a
+  field, deleting digits and Show me never move the cursor on.
 - **Hint** gives the next step and something to say about it. **Show me** takes that step.
 - **New sum** has six kinds of sum, and takes your own numbers. A teacher can link to any sum, as in
   `?sum=403-168`. The browser keeps the work on 30 sums. It drops the one that was changed longest
   ago, but never one from the set that was last opened.
 - **Make a set,** under New sum, turns 1 to 12 different sums into one link, as in
   `?set=58-23_53-27_403-168`. That opens the first sum that isn't done, under a strip that shows how
-  far each has got. **Next sum** goes to the next that isn't done.
+  far each has got, and on which side more are hidden. **Next sum** goes to the next that isn't done.
 - **Note for the teacher** gives each sum's state, its Show me steps and its slips, as text to copy.
   A slip is a mark that's a mistake when it's made, and a typed number is made when its field is
   left or Enter is pressed. Only Start over clears a sum's slips and Show me steps.
@@ -44,6 +42,12 @@ Chromium.
   late, gives no slip.
 - The strip and the note call a sum done just when the sum itself is done.
 - A set's link gives back exactly the teacher's sums, in order.
+- Moving on never makes, changes or erases a mark, and never moves a block.
+- A wrong number is never entered for the parent while they're still in its field.
+
+The first of these makes one exception to "a right number needs no Enter". A right top number waits
+in its field if it's also the start of a longer one that would be right there. On 325 − 168 the tens
+may become 1, 11 or 12. Moving on after the 1 would put the next digit in another column, as a slip.
 
 ### Proved
 
@@ -142,6 +146,8 @@ stop at the functions that the views call, so none says what's drawn or which mo
   number.
 - A column's early crossings-out and new numbers share one calm card, without Erase. A right answer
   digit that's early gets a calm card of its own.
+- A late crossing-out for a trade that was already joined back is no slip, though its card shows it
+  as a mistake until its number is written.
 - With hints off, the coach says that too many were taken whenever a tray has too many.
 - A typed number is also made when the parent does something else on the mat or the paper, or goes
   to another sum, since a touch screen may leave the focus in its field. One that's still being typed
