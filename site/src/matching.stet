@@ -99,7 +99,7 @@ pub fn History.can_go_on(self, numbers: [Int]) -> Bool {
   false
 }
 
-fn History.possible_numbers(self) -> List<Int> {
+pub fn History.possible_numbers(self) -> List<Int> {
   claim every left in @left {
     every right in @right { result.has(@printed + left + right) }
   }

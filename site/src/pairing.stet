@@ -2,7 +2,7 @@
 import ./mat { Move }
 import ./matching { History, Stage, stage_at }
 import ./paper { Mark }
-import ./places { Number, Place }
+import ./places { Number, Place, is_start_of }
 import ./route
 import ./school
 import ./work { Work }
@@ -134,6 +134,16 @@ spec fn is_next_stage(work: Work, place: Place, stages: [Stage], next: Stage) ->
     and matching.end(stages).leads_to(next)
     and next.leads_to(last_stage(work))
     and held_at(work, place, next) != shown(work, place, stages.size)
+}
+
+// Whether more digits after a column's newest number could give one that has a partner.
+pub fn has_longer_number(work: Work, place: Place) -> Bool {
+  newest = work.paper.column(place).rewrites.last() else return false
+  (column, numbers) = (history(work, place), rewrites(work, place))
+  under = numbers[..numbers.size - 1]
+  column.possible_numbers().any(longer => {
+    is_start_of(newest, longer) and column.longest_reading(under + [longer]).size == numbers.size
+  })
 }
 
 // An answer digit counts the blocks that are left once its column is dealt with. One that's true

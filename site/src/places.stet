@@ -77,5 +77,10 @@ pub fn digits(number: Number) -> Counts {
   }
 }
 
+// Whether typing more digits after a number can give `longer`, as with 1 and 12.
+pub fn is_start_of(number: Number, longer: Int) -> Bool {
+  number > 0 and (longer / 10 == number or longer / 100 == number or longer / 1000 == number)
+}
+
 expect digits(4073) == Counts { thousands: 4, tens: 7, ones: 3 }
 expect Place.tens.amount(1) == "1 ten" and Place.ones.amount(12) == "12 ones"
