@@ -54,6 +54,7 @@ abbr {
 
 .bottom { border-bottom: 3px solid }
 .answer { margin-top: 0.7rem }
+.rest { outline: none }
 
 .figure {
   position: relative;

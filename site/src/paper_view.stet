@@ -1,4 +1,5 @@
 // The written column sum.
+import ./cursor
 import ./hint
 import ./pairing
 import ./paper { Mark, Stroke }
@@ -39,6 +40,23 @@ fn is_hinted(mark: Mark) -> Bool {
   session.hinted is some(:pencil(stroke)) and session.work.paper.target(stroke) == mark
 }
 
+// This only moves the focus. Leaving its field is what enters a number.
+fn move_on(typed: Mark) {
+  if not cursor.enters_itself(session.work, typed) { return }
+  next = cursor.next_field(session.work, typed)
+  Window.focus(if next is some(mark) { field_id(mark) } else { "after-{field_id(typed)}" })
+}
+
+fn field_id(mark: Mark) -> Text {
+  if mark is :answer(place) { "answer-{place.name}" } else { "rewrite-{mark.column().name}" }
+}
+
+// The focus rests just after a field when no other is to have it, so that Tab goes on from there.
+// On the new number's button, an Enter pressed out of habit would cross that number out.
+view PencilRest(field: Str) {
+  <span class="rest" id="after-{field}" tabindex="-1"></span>
+}
+
 // The printed digit and the numbers written above it. The highest is a field while it's blank,
 // being typed or wrong. After that it's a button, like the rest. A tap crosses it out either way,
 // unless it's wrong.
@@ -67,6 +85,7 @@ view TopNumbers(place: Place) {
             @is_typing = true
             draw(:rewrite(place, level, value))
           }
+          on.typed={move_on(:rewrite(place, level))}
           on.clear={draw(:erase(:rewrite(place, level)))}
           on.click={
             if not @column.is_top_crossed and not is_wrong(place, level) { cross_out(place) }
@@ -81,6 +100,7 @@ view TopNumbers(place: Place) {
         />
       </div>
     }
+    <PencilRest field="rewrite-{place.name}"/>
   </div>
 }
 
@@ -143,24 +163,29 @@ view BottomDigit(place: Place) {
 view AnswerDigit(place: Place) {
   <div class="cell answer">
     <NumberField
+      id="answer-{place.name}"
       class.hinted={is_hinted(:answer(place))}
       aria-label="Answer: {place.name}"
       number={session.work.paper.column(place).answer}
       on.write={draw(:answer(place, value))}
+      on.typed={move_on(:answer(place))}
       on.clear={draw(:erase(:answer(place)))}
     />
     <Partners mark={:answer(place)}/>
+    <PencilRest field="answer-{place.name}"/>
   </div>
 }
 
-// Anything but a number that the mat could hold is ignored.
-view NumberField(number: Number?, on.write: Number, on.clear, ...input) {
+// Anything but a number that the mat could hold is ignored. `on.typed` follows `on.write`, unless
+// the number came of deleting or undoing.
+view NumberField(number: Number?, on.write: Number, on.typed, on.clear, ...input) {
   live text: Text = if number is some(written) { "{written}" } else { "" }
 
-  fn read(typed: Str) {
+  fn read(typed: Str, input_type: Str) {
     if typed.is_blank() { return on.clear() }
     if typed.trim().parse_digits(10) is some(parsed) and Number.of(parsed) is some(written) {
       on.write(written)
+      if input_type.starts_with("insert") { on.typed() }
     }
   }
 
@@ -170,7 +195,7 @@ view NumberField(number: Number?, on.write: Number, on.clear, ...input) {
     autocomplete="off"
     value={@text}
     on.focus={session.finish_number()}
-    on.input={read(value)}
+    on.input={read(value, event.input_type)}
     on.blur={session.enter_number()}
     on.keydown.enter={session.enter_number()}
     ...

@@ -1,4 +1,4 @@
-import test_tabs { css, open_tab }
+import test_tabs { BrowserTab, css, open_blank_tab, open_tab }
 
 with test_tabs
 
@@ -49,8 +49,8 @@ test "a wrong number stays open to be corrected, and a right one can be crossed 
   tab.type("New number of ones", "10")
   tab.press("enter")
   expect tab.value("New number of ones") == "10"
-  tab.type("New number of ones", "12")
-  tab.press("enter")
+  tab.type("New number of ones", "712")
+  for key in ["left", "left", "backspace", "enter"] { tab.press(key) }
   expect tab.is_focused("Cross out 12 ones")
   expect tab.texts(css(".crossed")) == ["2"]
 }
@@ -78,8 +78,15 @@ test "a number that has just been typed is crossed out by a tap, unless it's wro
   tab.type("New number of tens", "11")
   tab.click("New number of tens")
   expect tab.texts(css(".crossed")) == ["0"]
-  tab.type("New number of tens", "10")
-  tab.click("New number of tens")
+  if each(true, false) {
+    tab.type("New number of tens", "10")
+    tab.click("Cross out 10 tens")
+  } else {
+    tab.type("New number of tens", "110")
+    for key in ["left", "backspace"] { tab.press(key) }
+    tab.click("New number of tens")
+  }
+
   expect tab.texts(css(".crossed")) == ["0", "10"]
   expect tab.is_focused("New number of tens") and tab.value("New number of tens") == ""
 }
@@ -103,4 +110,183 @@ test "an answer digit is ticked once the blocks agree, and letters aren't writte
   expect tab.value("Answer: hundreds") == "2"
   tab.type("Answer: hundreds", "")
   expect tab.count(css("#written-hundreds .tag")) == 0
+}
+
+// Types a key at a time, wherever the cursor is.
+fn type_on(tab: BrowserTab, digits: Str) {
+  for digit in digits.chars { tab.press("{digit}") }
+}
+
+// The name of the field that has the cursor.
+fn cursor_in(tab: BrowserTab) -> Text? {
+  if tab.count(css("input:focus")) == 0 { none } else { tab.name_of(css("input:focus")) }
+}
+
+fn answer(tab: BrowserTab) -> List<Text> {
+  ["hundreds", "tens", "ones"].map(place => tab.value("Answer: {place}"))
+}
+
+fn new_numbers(tab: BrowserTab) -> List<Text> { tab.texts(css(".tops button.penciled")) }
+
+fn take_away(tab: BrowserTab, away: Int) {
+  for place in Place.all {
+    for _ in 0..away / place.worth % 10 { tab.click("Take 1 {place.one}") }
+  }
+}
+
+fn with_finished_mat(start: Int, away: Int, broken: [Str]) -> BrowserTab {
+  tab = open_tab("/?sum={start}-{away}")
+  for block in broken { tab.click("Break 1 {block}") }
+  take_away(tab, away)
+  tab
+}
+
+// What the note says about a set's only sum.
+fn note_line(tab: BrowserTab) -> Text {
+  tab.click(css(".strip > button"))
+  note = tab.texts(css(".note"))[0]
+  tab.click("Close")
+  note.replace("Subtraction practice: 0 of 1 done ", "")
+}
+
+test "a right top number is entered, and the Undo key takes back just that" {
+  tab = open_tab("/?sum=53-27")
+  tab.click("Break 1 ten")
+  tab.click("Cross out 5 tens")
+  type_on(tab, "4")
+  expect new_numbers(tab) == ["4"] and tab.texts(css("#written-tens .tag")) == ["A"]
+  expect cursor_in(tab) is none
+  tab.press("ctrl+z")
+  expect tab.value("New number of tens") == "" and tab.texts(css(".crossed")) == ["5"]
+  expect tab.texts(css("#column-ones .tally b")) == ["13 ones"]
+}
+
+test "the cursor goes to each crossing-out that's waiting, from the left" {
+  tab = open_tab("/?sum=403-168")
+  for number in ["4 hundreds", "0 tens", "3 ones"] { tab.click("Cross out {number}") }
+  type_on(tab, "13")
+  expect cursor_in(tab) == "New number of hundreds"
+  type_on(tab, "3")
+  expect cursor_in(tab) == "New number of tens"
+  type_on(tab, "9")
+  expect cursor_in(tab) is none and new_numbers(tab) == ["3", "9", "13"]
+  expect tab.count(css(".strays li")) == 3
+  expect tab.texts(css(".strays li.early b")) == [
+    "Ones: crossed out 3, wrote 13",
+    "Tens: crossed out 0, wrote 9",
+    "Hundreds: crossed out 4, wrote 3",
+  ]
+}
+
+test "an answer is typed straight through from any box, and undone a digit at a time" {
+  tab = with_finished_mat(403, 168, ["hundred", "ten"])
+  (first, digits, undone) =
+    each(("hundreds", "235", "2|3|"), ("ones", "532", "|3|5"), ("tens", "325", "2|3|"))
+  tab.click("Answer: {first}")
+  type_on(tab, digits)
+  expect answer(tab) == ["2", "3", "5"] and cursor_in(tab) is none
+  tab.press("ctrl+z")
+  expect answer(tab).join("|") == undone
+}
+
+test "the cursor goes on to another box only if the mat is finished, and skips front zeros" {
+  tab = open_tab("/?sum=58-23")
+  take_away(tab, 3)
+  tab.type("Answer: ones", "5")
+  expect cursor_in(tab) is none
+
+  front_zeros = with_finished_mat(105, 98, ["hundred", "ten"])
+  front_zeros.type("Answer: ones", "7")
+  expect cursor_in(front_zeros) is none
+
+  middle_zero = with_finished_mat(305, 101, [])
+  middle_zero.type("Answer: ones", "4")
+  expect cursor_in(middle_zero) == "Answer: tens"
+}
+
+test "a wrong number keeps the cursor, and is no slip until it's entered" {
+  tab = open_tab("/?set=53-27")
+  tab.click("Break 1 ten")
+  tab.click("Cross out 5 tens")
+  type_on(tab, "6")
+  expect cursor_in(tab) == "New number of tens"
+  tab.press("backspace")
+  type_on(tab, "4")
+  expect cursor_in(tab) is none and new_numbers(tab) == ["4"]
+  expect note_line(tab) == "53 − 27: started."
+  tab.click("Answer: ones")
+  type_on(tab, "7")
+  expect cursor_in(tab) == "Answer: ones"
+  tab.press("enter")
+  expect note_line(tab) == "53 − 27: started. Slips: answer digit."
+}
+
+test "a right number isn't cut short when its first digit is right too" {
+  tab = open_tab("/?set=325-168")
+  for number in ["3 hundreds", "5 ones", "2 tens"] { tab.click("Cross out {number}") }
+  tens = each("11", "12")
+  type_on(tab, "{tens}215")
+  expect new_numbers(tab) == ["2", tens, "15"]
+  expect note_line(tab) == "325 − 168: started."
+}
+
+test "deleting down to a right number, tapping it and typing a letter don't move on" {
+  tab = with_finished_mat(53, 27, ["ten"])
+  for number in ["3 ones", "5 tens"] { tab.click("Cross out {number}") }
+  for (field, right) in [("New number of tens", "4"), ("Answer: ones", "6")] {
+    tab.type(field, "7{right}")
+    for key in ["left", "backspace", "x"] {
+      tab.press(key)
+      expect cursor_in(tab) == field
+    }
+
+    expect tab.value(field) == right
+  }
+
+  tab.click("Answer: tens")
+  tab.click("Answer: ones")
+  expect cursor_in(tab) == "Answer: ones"
+}
+
+test "a right digit that's typed over a longer number moves on" {
+  tab = with_finished_mat(53, 27, ["ten"])
+  tab.type("Answer: ones", "16")
+  tab.press("ctrl+a")
+  type_on(tab, "6")
+  expect cursor_in(tab) == "Answer: tens"
+}
+
+test "Show me never moves the cursor on" {
+  tab = with_finished_mat(53, 27, ["ten"])
+  for number in ["3 ones", "5 tens"] { tab.click("Cross out {number}") }
+  tab.click("Hint")
+  for _ in 0..3 {
+    tab.click("Show me")
+    expect tab.is_focused("Show me")
+  }
+
+  expect new_numbers(tab) == ["4", "13"] and tab.value("Answer: ones") == "6"
+}
+
+test "with no field to go to, Enter marks nothing and Tab goes on from the same place" {
+  tab = open_tab("/?sum=53-27")
+  tab.click("Cross out 5 tens")
+  for key in ["4", "enter", "space", "tab"] { tab.press(key) }
+  expect tab.texts(css(".crossed")) == ["5"]
+  expect tab.is_focused("2 tens to take away: add a little 1")
+  for key in ["tab", "2", "enter", "tab"] { tab.press(key) }
+  expect tab.value("Answer: tens") == "2" and tab.is_focused("Cross out 3 ones")
+}
+
+test "on a phone, the last number leaves no field with the cursor, and the page doesn't scroll" {
+  tab = open_blank_tab()
+  tab.add_touch_screen()
+  tab.resize(390, 664)
+  tab.visit("/?set=53-27")
+  for number in ["5 tens", "3 ones"] { tab.tap("Cross out {number}") }
+  type_on(tab, "134")
+  expect new_numbers(tab) == ["4", "13"] and cursor_in(tab) is none
+  tab.tap("Answer: ones")
+  type_on(tab, "6")
+  expect cursor_in(tab) is none and tab.bounding_box(css("html")).y == 0.0
 }

@@ -61,7 +61,9 @@ test "two tabs on one sum act as one mat and one paper" {
       }
       :write => if progress.digit.is_empty() {
         tabs[at].type("Answer: ones", "{turn}")
-        progress.digit = "{turn}"
+
+        // The right digit is entered at once, so a key after it goes nowhere.
+        progress.digit = if turn / 10 == 8 { "8" } else { "{turn}" }
       }
       :undo => {
         tabs[at].press_in("Hint", "ctrl+z")
