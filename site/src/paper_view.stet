@@ -1,4 +1,5 @@
 // The written column sum.
+import widgets/shortcuts
 import ./cursor
 import ./hint
 import ./pairing
@@ -189,6 +190,15 @@ view NumberField(number: Number?, on.write: Number, on.typed, on.clear, ...input
     }
   }
 
+  // A field keeps the Undo key to itself, but one that the cursor has only just come to has nothing
+  // of its own to undo.
+  fn pass_on_undo(press: KeyEvent) {
+    if shortcuts.keys_of(press) == "mod+z" and number is none and not session.is_typing() {
+      press.prevent_default()
+      session.step_back()
+    }
+  }
+
   <input
     class="penciled"
     inputmode="numeric"
@@ -197,6 +207,7 @@ view NumberField(number: Number?, on.write: Number, on.typed, on.clear, ...input
     on.focus={session.finish_number()}
     on.input={read(value, event.input_type)}
     on.blur={session.enter_number()}
+    on.keydown={pass_on_undo(event)}
     on.keydown.enter={session.enter_number()}
     ...
   />

@@ -189,6 +189,19 @@ test "an answer is typed straight through from any box, and undone a digit at a 
   expect answer(tab).join("|") == undone
 }
 
+test "the Undo key takes back one number at a time from the field that the cursor went to" {
+  tab = with_finished_mat(403, 168, ["hundred", "ten"])
+  for number in ["3 ones", "4 hundreds"] { tab.click("Cross out {number}") }
+  for key in ["3", "ctrl+z"] { tab.press(key) }
+  expect new_numbers(tab).is_empty() and tab.texts(css(".crossed")) == ["4", "3"]
+
+  tab.click("Answer: hundreds")
+  for key in ["2", "3", "ctrl+z"] { tab.press(key) }
+  expect answer(tab) == ["2", "", ""]
+  tab.click("Undo")
+  expect answer(tab) == ["", "", ""]
+}
+
 test "the cursor goes on to another box only if the mat is finished, and skips front zeros" {
   tab = open_tab("/?sum=58-23")
   take_away(tab, 3)

@@ -134,6 +134,8 @@ pub fn perform(act: Act) {
   if act is :pencil(stroke) and stroke.is_number() { @being_typed = mark } else { judge(mark) }
 }
 
+pub fn is_typing() -> Bool { @being_typed is not none }
+
 pub fn enter_number() { judge(@being_typed.take()) }
 
 fn judge(made: Mark?) {
