@@ -8,9 +8,10 @@
   --font-sans: ui-rounded, "SF Pro Rounded", "Nunito", "Segoe UI", "Liberation Sans", system-ui, sans-serif;
   --font-heading: "Iowan Old Style", "Palatino Linotype", Georgia, "Liberation Serif", serif;
   --hint: #ffd23f;
+  --page: light-dark(#f6f0e4, #191714);
 }
 
-html, body { background: light-dark(#f6f0e4, #191714) }
+html, body { background: var(--page) }
 
 /* Each place keeps its color wherever it appears. */
 .place-thousands { --block: #f58f7c; --block-edge: #9c3a28 }

@@ -1,9 +1,9 @@
 .strip { display: flex; gap: 0.75rem; align-items: center }
 .summary { flex: none; margin: 0; font-weight: 700 }
+.sums { position: relative; flex: 1; min-width: 0 }
 
 ol {
   display: flex;
-  flex: 1;
   gap: 0.3rem;
   margin: 0;
   padding: 0;
@@ -14,6 +14,22 @@ ol {
 }
 
 li { flex: none; margin: 0 }
+
+/* This lies over the row's end, so that the sums stay put when it comes and goes. */
+.more {
+  position: absolute;
+  inset-block: 0;
+  display: grid;
+  align-items: center;
+  width: 2rem;
+  color: var(--primary-text);
+  background: linear-gradient(to var(--inward), var(--page) 60%, transparent);
+  pointer-events: none;
+}
+
+.more.left { --inward: right; left: 0 }
+.more.right { --inward: left; right: 0; justify-items: end }
+.more :global(svg) { width: 1.25rem; height: 1.25rem; stroke-width: 3 }
 
 .pick {
   display: grid;

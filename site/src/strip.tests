@@ -1,4 +1,4 @@
-import test_tabs { BrowserTab, css, open_tab }
+import test_tabs { BrowserTab, css, open_blank_tab, open_tab }
 
 with test_tabs
 
@@ -68,4 +68,37 @@ test "the strip follows another tab's work, without moving this tab to another s
   second.click("Take 1 one")
   expect first.texts(css(".pick small")) == ["done", "not started", "started"]
   expect open_sum(first) == "9 − 1"
+}
+
+// The sides on which the strip says that there are more.
+fn signs(tab: BrowserTab) -> Text {
+  ["left", "right"].filter(side => tab.is_visible(css(".more.{side}"))).join(" ")
+}
+
+test "a long strip shows on which side more sums are hidden" {
+  (width, height) = each((1366, 650), (390, 664))
+  tab = open_blank_tab()
+  if width == 390 { tab.add_touch_screen() }
+  tab.resize(width, height)
+  tab.visit("/?set={List.filled_by(12, index => "{3001 + index}-1457").join("_")}")
+  expect signs(tab) == "right"
+  tab.scroll_by(css(".strip ol"), 200.0, 0.0)
+  expect signs(tab) == "left right"
+  tab.click("3,012 − 1,457: not started")
+  expect signs(tab) == "left"
+  for box in tab.bounding_boxes(css(".strip, .mat, .paper")) {
+    expect box.y >= 0.0 and box.y + box.height <= F64(height)
+  }
+
+  expect not tab.overflows_horizontally(css("html"))
+  tab.reload()
+  expect signs(tab) == "left"
+}
+
+test "a short strip has a sign only while the window is too narrow for it" {
+  tab = open_tab("/?set=58-23_53-27")
+  for (width, sides) in [(1366, ""), (260, "right"), (1366, "")] {
+    tab.resize(width, 650)
+    expect signs(tab) == sides
+  }
 }
