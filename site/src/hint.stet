@@ -156,11 +156,13 @@ pub fn with_mat_finished(work: Work) -> Work {
   claim result.problem == work.problem and result.paper == work.paper
   claim route.is_finished(work.problem, result.mat)
   claim if route.is_finished(work.problem, work.mat) { result == work }
+  claim result.moves == work.moves + route.moves_to_finish(work.problem, work.mat)
 
   rest = route.moves_to_finish(work.problem, work.mat)
   var finished = work
   for at, move in rest {
     invariant finished.mat == work.mat.after_all(rest[..at])
+    invariant finished.moves == work.moves + rest[..at]
 
     finished.apply(:hand(move))
   }

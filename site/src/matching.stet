@@ -80,18 +80,28 @@ pub fn History.can_go_on(self, numbers: [Int]) -> Bool {
       }
     }
 
-    longer = numbers + [number]
-    found = @longest_reading(longer)
-    if found.size > numbers.size {
-      prove @goes_on(numbers, found[..numbers.size], end(found))
-      return true
-    }
+    if @can_go_on_to(numbers, number) { return true }
+  }
 
-    prove every reading: List<Stage> {
-      every next: Stage {
-        if @goes_on(numbers, reading, next) and @holds(next, number) {
-          @is_reading(longer, reading + [next])
-        }
+  false
+}
+
+pub fn History.can_go_on_to(self, numbers: [Int], number: Int) -> Bool {
+  claim result == any reading: List<Stage> {
+    any next: Stage { @goes_on(numbers, reading, next) and @holds(next, number) }
+  }
+
+  longer = numbers + [number]
+  found = @longest_reading(longer)
+  if found.size > numbers.size {
+    prove @goes_on(numbers, found[..numbers.size], end(found))
+    return true
+  }
+
+  prove every reading: List<Stage> {
+    every next: Stage {
+      if @goes_on(numbers, reading, next) and @holds(next, number) {
+        @is_reading(longer, reading + [next])
       }
     }
   }

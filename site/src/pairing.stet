@@ -138,12 +138,60 @@ spec fn is_next_stage(work: Work, place: Place, stages: [Stage], next: Stage) ->
 
 // Whether more digits after a column's newest number could give one that has a partner.
 pub fn has_longer_number(work: Work, place: Place) -> Bool {
+  claim result == could_be_longer(work, place)
+
   newest = work.paper.column(place).rewrites.last() else return false
-  (column, numbers) = (history(work, place), rewrites(work, place))
-  under = numbers[..numbers.size - 1]
-  column.possible_numbers().any(longer => {
-    is_start_of(newest, longer) and column.longest_reading(under + [longer]).size == numbers.size
-  })
+  column = history(work, place)
+  candidates = column.possible_numbers()
+  prove every stage: Stage {
+    if stage.leads_to(last_stage(work)) { candidates.has(held_at(work, place, stage)) }
+  } by {
+    prove held_at(work, place, stage)
+      == column.printed + column.left[stage.left] + column.right[stage.right]
+  }
+
+  prove every number: Int {
+    if could_be_instead(work, place, number) { candidates.has(number) }
+  }
+
+  candidates.any(longer => is_start_of(newest, longer) and fits_instead(work, place, longer))
+}
+
+// Whether a number would have a partner, if it took the place of the column's newest.
+fn fits_instead(work: Work, place: Place, number: Int) -> Bool {
+  proved require not work.paper.column(place).rewrites.is_empty()
+  claim result == could_be_instead(work, place, number)
+
+  numbers = rewrites(work, place)
+  history(work, place).can_go_on_to(numbers[..numbers.size - 1], number)
+}
+
+pub spec fn could_be_longer(work: Work, place: Place) -> Bool {
+  work.paper.column(place).rewrites.last() is some(newest) and any longer: Int {
+    is_start_of(newest, longer) and could_be_instead(work, place, longer)
+  }
+}
+
+spec fn could_be_instead(work: Work, place: Place, number: Int) -> Bool {
+  any stages: List<Stage> {
+    any next: Stage { is_stage_instead(work, place, stages, next, number) }
+  }
+}
+
+// The new numbers under the newest have stages, and `number` would have the next one.
+spec fn is_stage_instead(
+  work: Work,
+  place: Place,
+  stages: [Stage],
+  next: Stage,
+  number: Int,
+) -> Bool {
+  follows_the_mat(work, place, stages)
+    and stages.size == work.paper.column(place).rewrites.size - 1
+    and matching.end(stages).leads_to(next)
+    and next.leads_to(last_stage(work))
+    and number == held_at(work, place, next)
+    and number != shown(work, place, stages.size)
 }
 
 // An answer digit counts the blocks that are left once its column is dealt with. One that's true

@@ -58,6 +58,7 @@ pub fn moves_to_finish(problem: Problem, mat: Mat) -> List<Move> {
   claim terminates
   claim is_finished(problem, mat.after_all(result))
   claim result.is_empty() == is_finished(problem, mat)
+  claim every at, move in result { mat.after_all(result[..at]).allows(move) }
 
   var moves = List<Move>(), reached = mat
   while next_move(problem, reached) is some(move) {

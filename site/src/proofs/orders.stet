@@ -108,3 +108,25 @@ pub proof fn a_paired_number_was_left_to_show(
     }
   }
 }
+
+pub proof fn a_longer_number_is_found(
+  typed: Work,
+  meant: Work,
+  place: Place,
+  under: List<Number>,
+  start: Number,
+  whole: Number,
+) {
+  require meant.problem == typed.problem and meant.moves == typed.moves
+  require typed.paper.column(place).rewrites == under + [start]
+  require meant.paper.column(place).rewrites == under + [whole]
+  require is_start_of(start, whole)
+
+  claim if paired(meant, place) > under.size { could_be_longer(typed, place) }
+
+  prove every stages: List<Stage> {
+    if follows_the_mat(meant, place, stages) and stages.size > under.size {
+      is_stage_instead(typed, place, stages[..under.size], stages[under.size], whole)
+    }
+  }
+}
