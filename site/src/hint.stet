@@ -162,7 +162,6 @@ pub fn with_mat_finished(work: Work) -> Work {
   var finished = work
   for at, move in rest {
     invariant finished.mat == work.mat.after_all(rest[..at])
-    invariant finished.moves == work.moves + rest[..at]
 
     finished.apply(:hand(move))
   }

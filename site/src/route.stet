@@ -65,6 +65,7 @@ pub fn moves_to_finish(problem: Problem, mat: Mat) -> List<Move> {
     decreases distance(problem, reached)
     invariant reached == mat.after_all(moves)
 
+    prove 0 <= distance(problem, reached.after(move)) < distance(problem, reached)
     moves.push(move)
     reached = reached.after(move)
   }
