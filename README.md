@@ -12,17 +12,25 @@ Chromium.
     stet test --thorough --scripts
     stet release                      # writes the site to site/dist
 
+## Open question for the owner
+
+- May one kind of right number still need Enter or a tap elsewhere? On 325 − 168 the tens may become
+  1, 11 or 12. Moving on after the 1 would put the next digit in another column, as a slip, and the
+  note must never blame right work. So a right top number waits in its field if it's also the start
+  of a longer one that would be right there.
+
 ## Using it
 
 - **On the mat,** use Break, Join and Take, or drag a block right, left or down. Tapping a column's
   blocks takes one, and tapping its tray puts one back.
 - **On the paper,** tap a top number to cross it out, and type the new one. Type the answer under
   the line. A letter shows which trade a mark belongs to, and a ? that it has no partner.
-- **A right number needs no Enter,** even if it's early. After a top number, the cursor goes to the
-  leftmost crossing-out that has no number yet. After an answer digit, if the mat is finished, it goes
-  to the nearest empty box, or the left one in a tie, and skips zeros at the front. Otherwise no field
-  has it, and Tab goes on from the same place. A wrong number stays in its field. Tapping into a
-  field, deleting digits and Show me never move the cursor on.
+- **A right number needs no Enter,** even if it's early, unless it's the start of a longer right one.
+  After a top number, the cursor goes to the leftmost crossing-out that has no number yet. After an
+  answer digit, if the mat is finished, it goes to the nearest empty box, or the left one in a tie,
+  and skips zeros at the front. Otherwise no field has it, and Tab goes on from the same place. A
+  wrong number stays in its field. Tapping into a field, deleting digits and Show me never move the
+  cursor on.
 - **Hint** gives the next step and something to say about it. **Show me** takes that step.
 - **New sum** has six kinds of sum, and takes your own numbers. A teacher can link to any sum, as in
   `?sum=403-168`. The browser keeps the work on 30 sums. It drops the one that was changed longest
@@ -44,10 +52,6 @@ Chromium.
 - A set's link gives back exactly the teacher's sums, in order.
 - Moving on never makes, changes or erases a mark, and never moves a block.
 - A wrong number is never entered for the parent while they're still in its field.
-
-The first of these makes one exception to "a right number needs no Enter". A right top number waits
-in its field if it's also the start of a longer one that would be right there. On 325 − 168 the tens
-may become 1, 11 or 12. Moving on after the 1 would put the next digit in another column, as a slip.
 
 ### Proved
 
@@ -94,6 +98,12 @@ may become 1, 11 or 12. Moving on after the 1 would put the next digit in anothe
   crossing-out, if the number that's then written above it has a partner. Every mistake is a slip of
   its own kind, except a crossing-out above which some number would have a partner, now or once the
   mat is finished (slips.stet). Choosing the moment at which a mark is judged is only tested.
+- A number that counts as a mistake is never chosen to be entered for the parent, and a right answer
+  digit always is. So is a right top number, unless more digits could give one that has a partner,
+  now or once the mat is finished. No right top number is cut short (cursor.stet).
+- The field that's chosen next is empty, and is the leftmost waiting crossing-out or the nearest
+  answer box, as "Using it" says. There's none just when it says so (cursor.stet). Moving the cursor
+  there is only tested.
 - The state that the strip and the note give a sum is "done" just if its work is done, and "1 of 3
   done" counts just those. The search for the next sum passes only sums that are done, and finds
   none just if all are (progress.stet). Fetching each sum's work is only tested.
@@ -115,6 +125,9 @@ stop at the functions that the views call, so none says what's drawn or which mo
 - That a number for a join that's still to come gives no slip. It's tried on generated detours.
 - Which marks share a card, the note's text, and refusing a set's bad lines or a damaged link.
 - That slips and Show me steps outlast erasing, Undo and a reload, and are the same in two tabs.
+- That only typing moves the cursor on, that moving on leaves the paper and the mat alone, and where
+  Tab goes afterward.
+- The strip's signs that more sums are hidden.
 - That the page fits a 390 by 664 phone and a 1366 by 650 laptop.
 
 ### Checked as it runs
@@ -152,11 +165,17 @@ stop at the functions that the views call, so none says what's drawn or which mo
 - A typed number is also made when the parent does something else on the mat or the paper, or goes
   to another sum, since a touch screen may leave the focus in its field. One that's still being typed
   at a reload stays on the paper, but is no slip. Nor is passing through a field without typing.
+- Pasting a right number counts as typing it. One that's reached by deleting waits for Enter or a tap
+  elsewhere, neither of which takes the cursor to the next field.
+- The cursor also goes to a crossing-out that's a mistake, but not to one that has a wrong number.
+- Enter does nothing just after the page has moved on. The Undo key works in an empty field, until
+  something is typed there, and leaves the cursor where it is.
 - Undoing Start over adds the slips and Show me steps that it cleared to any that came since.
 - In a set, the address also names the open sum, as in `&sum=53-27`. One that isn't in the set is
   ignored. An empty place in a set's link, as in `?set=58-23_`, counts as damage.
-- A long strip scrolls sideways. On a phone it takes the title's place, and the paper has room for
-  two new numbers in a column. A third, or a very full tray, makes the page scroll.
+- A long strip scrolls sideways, and fades under an arrow on each side that hides more. A tap on the
+  arrow goes to the sum under it. On a phone the strip takes the title's place, and the paper has
+  room for two new numbers in a column. A third, or a very full tray, makes the page scroll.
 
 ## The code
 
@@ -164,7 +183,7 @@ It's all in site/src.
 
 | Part | Files |
 |-|-|
-| Rules | places, problem, mat, paper, work, route, matching, pairing, hint, lessons, drops, layout, shelf, slips, attempt, practice, progress |
+| Rules | places, problem, mat, paper, work, route, matching, pairing, hint, lessons, drops, layout, shelf, slips, attempt, practice, progress, cursor |
 | Only for proofs | school, and those in proofs/ |
 | Words | reasons, cards, story, coach |
 | State | session, carrying, copying |

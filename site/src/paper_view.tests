@@ -261,11 +261,11 @@ test "deleting down to a right number, tapping it and typing a letter don't move
   expect cursor_in(tab) == "Answer: ones"
 }
 
-test "a right digit that's typed over a longer number moves on" {
+test "a right digit that's typed or pasted over a longer number moves on" {
   tab = with_finished_mat(53, 27, ["ten"])
   tab.type("Answer: ones", "16")
   tab.press("ctrl+a")
-  type_on(tab, "6")
+  if each(true, false) { type_on(tab, "6") } else { tab.paste("Answer: ones", "6") }
   expect cursor_in(tab) == "Answer: tens"
 }
 
