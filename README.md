@@ -55,65 +55,91 @@ Chromium.
 
 ### Proved
 
+The proofs cover the rules behind the page. When the page applies a rule, what it draws and says, and
+which move a control makes are only tested, and REVIEWS.md lists bugs there. The proofs are about
+calls that return, and assume that adding up the blocks doesn't overflow.
+
+A column *holds* its blocks on the mat plus those in its tray. A mark's *partners* are the moves that
+it stands for. A mark with none is *early* if finishing the mat by the hints would give it one, and
+is otherwise a *mistake*. The *school's marks* are those that a teacher would write for the sum, with
+only such marks under them (school.stet).
+
+**The blocks** (mat.stet, work.stet, route.stet)
+
 - Trading never changes what the mat is worth. Blocks remaining plus blocks removed always equal the
-  starting number, and no count is negative. Taking away and putting back move just the blocks that
-  were asked for (mat.stet).
-- A trade is accepted whenever its blocks are on the mat, whatever came before (mat.stet). What a
-  column holds depends on which trades were made, and not on their order (work.stet). Every finished
-  mat shows the right answer (route.stet).
-- From any unfinished mat, including one with zeros, needless trades or too much taken, there's a
-  next move to hint at. It's possible on that mat, and following such moves always finishes it
-  (route.stet). A hint about blocks is always that move (hint.stet).
-- A column's new numbers have partners just as far up as the blocks could have gone that way. That
-  means taking its trades with each neighbor in the order they were made, with either neighbor
-  ahead. No number with a partner is worth more than the starting number (pairing.stet).
+  starting number, and no count is negative.
+- Taking away and putting back move just the blocks that were asked for.
+- A trade is accepted whenever its blocks are on the mat, whatever came before. The order of the
+  trades doesn't change what a column holds.
+- Every finished mat shows the right answer.
+
+**Partners** (pairing.stet, paper.stet)
+
+- A column's new numbers have partners from the bottom up, until one that the blocks can't explain.
+  Its trades with the left neighbor count in the order they were made, and so do those with the
+  right, but either side may be written first.
 - A mark above a column is only paired with trades that were made and that changed that column. A
-  number's partners change the column by just as much as the number changed, and no trade is the
-  partner of two numbers in one column (pairing.stet).
-- A crossing-out shares the partners of the number that replaced it. If there's no such number with
-  a partner, it gets one just if the numbers under it have theirs and the one that it crosses out
-  isn't what the column holds. An answer digit has a partner just if it's right and its column's
-  blocks are as they will be at the end (pairing.stet).
+  number's partners changed it by just as much as the number did. No trade is the partner of two
+  numbers in one column.
+- No number with a partner is worth more than the starting number.
+- A crossing-out shares the partners of the number that replaced it. Until that number has any, it
+  has a partner just if the numbers under it have theirs, and the crossed-out number isn't what the
+  column holds.
+- An answer digit has a partner just if it's right and its column's blocks are as they will be at
+  the end.
+- Writing or erasing a mark does just that, and touches no others except those built on it. A new
+  number needs a crossing-out under it.
+
+**Being done** (hint.stet, proofs/orders.stet)
+
 - A sum is done just if the mat is finished, the paper is a correct column sum, and each new number
-  has a partner. Its answer is then right, and its top numbers are what the columns hold (hint.stet).
-- A correct column sum beside a finished mat is done, whatever order the blocks took and with any
-  detours, if each column is written in one of these ways (hint.stet, proofs/orders.stet):
+  has a partner. Its answer is then right, and its top numbers are what the columns hold.
+- A correct column sum beside a finished mat is done, whatever order and detours the blocks took, if
+  each column is written in one of these ways:
   - as a school writes it, with either of its two trades first, or both at once;
   - in any way that the blocks could have gone, with one trade or several to a number;
   - with numbers that the column held, in that order, each differing from the one under it.
-- A mark that belongs in the school's sum may come before its move. It's never counted as a mistake,
-  the reason given for it is only that the blocks have to catch up, and it has a partner however the
-  mat is finished (hint.stet, reasons.stet, proofs/orders.stet). school.stet says which marks those
-  are, from the sum alone.
-- There's a hint just if the sum isn't done. A pencil hint changes the paper. It writes only what
-  the column holds or the right answer digit, crosses out only a number that the column doesn't
-  hold, and never erases or changes a mark that has a partner or belongs in the school's sum
-  (hint.stet).
-- A mark is given a reason just if it has no partner, and a mistake is never called early
-  (reasons.stet). The reason fits the mat and the paper: a count that's called wrong differs from
-  the mat's, a bigger block that's to be broken exists, and no slip is blamed on a right number.
-- A stroke makes or erases its own mark, unless it's a new number with no crossing-out under it. It
-  leaves every other mark alone, apart from those built on that one (paper.stet).
-- A mark that belongs in the school's sum, or that has a partner, is never a slip. Nor is a
-  crossing-out, if the number that's then written above it has a partner. Every mistake is a slip of
-  its own kind, except a crossing-out above which some number would have a partner, now or once the
-  mat is finished (slips.stet). Choosing the moment at which a mark is judged is only tested.
-- A number that counts as a mistake is never chosen to be entered for the parent, and a right answer
-  digit always is. So is a right top number, unless more digits could give one that has a partner,
-  now or once the mat is finished. No right top number is cut short (cursor.stet).
-- The field that's chosen next is empty, and is the leftmost waiting crossing-out or the nearest
-  answer box, as "Using it" says. There's none just when it says so (cursor.stet). Moving the cursor
-  there is only tested.
-- The state that the strip and the note give a sum is "done" just if its work is done, and "1 of 3
-  done" counts just those. The search for the next sum passes only sums that are done, and finds
-  none just if all are (progress.stet). Fetching each sum's work is only tested.
-- A set has 1 to 12 different sums, and the text after `?set=` in its link reads back as exactly
-  those sums, in order (practice.stet). Reading the lines that the teacher typed is only tested.
-- Saving one sum never drops another that's in the set which the browser has as last opened
-  (shelf.stet). Recording that set, and keeping to 30, are only tested.
 
-The proofs are about calls that return, and assume that adding up the blocks doesn't overflow. They
-stop at the functions that the views call, so none says what's drawn or which move a control makes.
+**Hints** (route.stet, hint.stet)
+
+- There's a hint just if the sum isn't done.
+- A hint about blocks is possible on the mat as it was left, even after needless trades or taking too
+  much. Following the hints about blocks always finishes the mat.
+- A pencil hint writes only what the column holds or the right answer digit, and crosses out only a
+  number that the column doesn't hold. It always changes the paper, but never a mark that has a
+  partner or is one of the school's.
+
+**Explanations and slips** (hint.stet, reasons.stet, slips.stet)
+
+- A mark is given a reason just if it has no partner, and a mistake is never called early.
+- The school's marks may come before their moves. They're never mistakes, their reason is only that
+  the blocks have to catch up, and they have partners however the mat is finished.
+- A count that's called wrong does differ from the blocks. When the reason is to break a bigger
+  block, there is one, though it may be in the tray. When it's that no trade goes with a mark, only
+  the mark's having no partner is proved.
+- A mark that has a partner, or is one of the school's, is never a slip. Nor is a crossing-out, if
+  some number above it would have a partner, now or once the mat is finished. Every other mistake is
+  a slip of its own kind.
+- That's for a mark as it stands when it's judged. That a half-typed number isn't judged is only
+  tested.
+
+**Moving on** (cursor.stet)
+
+- A mistake is never picked to be entered for the parent, and a right answer digit always is.
+- A right top number is picked unless it's the start of a longer right one, so none is cut short.
+  Telling that one number starts another, as 1 starts 12, is only tested.
+- The field that's picked next is empty, and is the one that "Using it" describes, or none where it
+  says so.
+
+**Sets** (practice.stet, progress.stet, shelf.stet)
+
+- A set has 1 to 12 different sums, and the text after `?set=` in its link reads back as exactly
+  those sums, in order. Reading the lines that the teacher typed is only tested.
+- A sum's state is "done" just if its work is done, and "1 of 3 done" counts just those. The search
+  for the next sum skips only sums that are done, and finds none just if all are.
+- Saving one sum never drops another from the set that the browser has as last opened. The rest of
+  saving is only tested: that a sum's work is kept at all and comes back, which set was last opened,
+  and the limit of 30.
 
 ### Only tested
 
