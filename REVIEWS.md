@@ -72,3 +72,72 @@ README.md or the claims allow each of these, but it could hurt a user.
   warning.
 - **A card may say to break a block that's in the tray.** On 403 − 168, take all 4 hundreds, and
   write 13 above the ones. It says "Let's break a bigger block", though the mat has only 3 ones.
+
+## 2027-01-08, a second look, of ab434bb
+
+Two more bugs, both in what's only tested. No proved rule was seen to fail. The code hasn't changed
+since the review above, so its three bugs weren't tried again.
+
+### What was tried
+
+The built page was driven in Chromium, with no real phone or screen reader.
+
+- Dragging by mouse and by touch, Escape and Ctrl+Z in the middle of a drag, double-clicks, and quick
+  presses of the piles, the trays, Break, Join, Undo and Show me.
+- The keyboard alone, Ctrl+Z in dialogs and on a Russian layout, an input method, keys that aren't
+  digits, and typing in one burst on a processor slowed 20 times.
+- Copying the note and both links, and pasting them back, also from a site without HTTPS. The page in
+  a subfolder, and with storage blocked.
+- Going Back to a page that the browser had kept in memory, and two sets open at once. This gave the
+  first bug.
+- Nine screen sizes from 320 to 1366 wide, dark mode, and high contrast, which gave the second bug.
+- 114 random sessions, about 7,000 clicks, drags and keys. Nothing panicked, and the paper always
+  showed what was saved. 33 stopped early at mismatched letters, as in the last case below.
+
+### Bugs
+
+Each starts with nothing saved.
+
+**1. After going Back to a set, working on it can delete one of its own finished sums.**
+
+- Input: open `?set=58-23_53-27`, and finish 58 − 23 by Show me. Open each of `?sum=101-1` to
+  `?sum=129-1`, and break its hundred, so that 30 sums are kept. Open the set's link again. In the
+  same tab, open `?set=7-7` from the address bar, and press Back. The first set shows "1 of 2 done".
+  Break a ten on 53 − 27.
+- Right: it's still "1 of 2 done", and 101 − 1 is the sum that's dropped. README.md says that the
+  browser never drops a sum from the set that was last opened, and this set is the one on the screen.
+- Seen: the strip turns to "0 of 2 done". The note's `58 − 23: done. Show me: 4.` becomes
+  `58 − 23: not started.` There's no warning, and opening the link again doesn't bring it back.
+- Also: the same is lost if `?set=7-7` is opened in a second tab, and that tab is closed. Nothing is
+  lost if the parent returns by the set's link, or with Chromium's back/forward cache turned off.
+
+**2. In high contrast, the strip's open sum can't be read.**
+
+- Input: turn on forced colors, as a Windows contrast theme does. This was emulated, by
+  `forced-colors: active`. Open `?set=403-168_53-27`.
+- Right: the strip shows "403 − 168" and "not started", as clearly as it shows the other sum.
+- Seen: with a light theme the words are white on white, and with a dark one they're black on nearly
+  black. They're still unreadable once the sum is started. The other sum is fine.
+
+### For the owner to decide
+
+README.md or the claims allow each of these, or say nothing of it, but it could hurt a user.
+
+- **A tap on a right number tells the teacher of a slip.** On `?set=53-27`, break a ten, cross out
+  the 5, type 64, and delete the 6. The right 4 waits in what still looks like a field. A tap in that
+  field crosses it out, and the note says "Slips: top number". A stray tap on a 4 that's been entered
+  does the same, even if a second tap takes it back.
+- **Make a set forgets its lines.** A click just outside the dialog closes it, and it opens empty the
+  next time. A teacher could lose twelve typed sums.
+- **On a phone, one Show me too many leaves the finished sum.** At 390 by 664, the next sum's button
+  appears under the finger. On `?sum=58-23`, a fifth tap opens a random sum, and in a set it opens
+  the next one. Two more taps there add a Show me step to that sum's line in the note.
+- **A slow tap on the blocks does nothing.** On a touch screen, a finger that stays 250 ms or more
+  takes no block, since it counts as the start of a drag. A child may well press for that long.
+- **"No trade goes with this mark" can deny a true count.** README.md names this gap. On 403 − 168,
+  break a hundred, write 9 above the 0, cross that out, and write 10. The card for the 10 says that
+  no trade goes with it, and then "We have 10 tens."
+- **After a detour, the two columns may give one trade different letters.** On 53 − 27, break a ten,
+  join it, and break two. Write 4 and then 3 in the tens, and 23 in the ones, and finish by Show me.
+  The list gives break A a mark only in the tens, and break C one only in the ones. It says that
+  another trade cancels join B, though every other trade has marks.
