@@ -103,6 +103,28 @@ test "the set's work outlasts 30 other sums" {
   }
 }
 
+test "a new sum doesn't drop a finished one of its set, though another set was opened since" {
+  set_time_limit(120s)
+  tab = open_tab("/?set=58-23_53-27")
+  tab.click("Hint")
+  for _ in 0..4 { tab.click("Show me") }
+  for start in 101..=129 {
+    tab.visit("/?sum={start}-1")
+    tab.click("Break 1 hundred")
+  }
+
+  tab.visit("/?set=58-23_53-27")
+  other = open_tab("/?set=7-7")
+  if each(true, false) { other.close() }
+  tab.click("Break 1 ten")
+  expect tab.texts(css(".summary")) == ["1 of 2 done"]
+  expect copied_note(tab)[1] == "58 − 23: done. Show me: 4."
+  for (start, tens) in [(101, "0 tens"), (102, "10 tens")] {
+    tab.visit("/?sum={start}-1")
+    expect tab.texts(css("#column-tens .tally b")) == [tens]
+  }
+}
+
 test "taking too many is no slip, though the coach says so" {
   tab = open_tab(the_set)
   for _ in 0..5 { tab.click("Take 1 one") }
