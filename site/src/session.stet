@@ -193,7 +193,8 @@ fn note_change(act: Act?) {
 
 fn save() {
   changed = copy @current
-  @saved.change(it => it.keep(changed))
+  on_screen = copy @set
+  @saved.change(it => it.keep(changed, on_screen))
 }
 
 pub fn has_finished(other: Problem) -> Bool { hint.is_done(@saved.value.attempt_at(other).work) }

@@ -21,7 +21,16 @@ pub fn Shelf.new() -> Shelf { Shelf {} }
 
 pub fn Shelf.open_set(edit self, set: PracticeSet) { @last_set = set.sums }
 
-pub fn Shelf.keep(edit self, attempt: Attempt) {
+// `on_screen` is the set that's being worked in. Another may have been opened since, in a second
+// tab or before going Back.
+pub fn Shelf.keep(edit self, attempt: Attempt, on_screen: PracticeSet?) {
+  // Working on a sum of a set never loses the work on another sum of that set.
+  claim every sheet in old @sheets {
+    if on_screen is some(set) and set.sums.has(sheet.problem) {
+      sheet.problem == attempt.work.problem or @sheets.has(sheet)
+    }
+  }
+
   // Working on one sum never costs a family another from the set that they last opened.
   claim @last_set == old @last_set
   claim every sheet in old @sheets {
