@@ -34,7 +34,7 @@ Chromium.
 - **Hint** gives the next step and something to say about it. **Show me** takes that step.
 - **New sum** has six kinds of sum, and takes your own numbers. A teacher can link to any sum, as in
   `?sum=403-168`. The browser keeps the work on 30 sums. It drops the one that was changed longest
-  ago, but never one from the set that was last opened.
+  ago, but never one from the set that's being worked in, or the set that was last opened.
 - **Make a set,** under New sum, turns 1 to 12 different sums into one link, as in
   `?set=58-23_53-27_403-168`. That opens the first sum that isn't done, under a strip that shows how
   far each has got, and on which side more are hidden. **Next sum** goes to the next that isn't done.
@@ -46,6 +46,7 @@ Chromium.
 
 ### Must hold
 
+- Working on a sum of a set never loses the work on another sum of that set.
 - The note never blames right work. Any valid order of trades, with right marks written early or
   late, gives no slip.
 - The strip and the note call a sum done just when the sum itself is done.
@@ -137,9 +138,9 @@ only such marks under them (school.stet).
   those sums, in order. Reading the lines that the teacher typed is only tested.
 - A sum's state is "done" just if its work is done, and "1 of 3 done" counts just those. The search
   for the next sum skips only sums that are done, and finds none just if all are.
-- Saving one sum never drops another from the set that the browser has as last opened. The rest of
-  saving is only tested: that a sum's work is kept at all and comes back, which set was last opened,
-  and the limit of 30.
+- Saving one sum never drops another from the set on the screen, or from the set that the browser has
+  as last opened. The rest of saving is only tested: that a sum's work is kept at all and comes back,
+  which two sets those are, and the limit of 30.
 
 ### Only tested
 

@@ -31,16 +31,17 @@ pub fn Shelf.keep(edit self, attempt: Attempt, on_screen: PracticeSet?) {
     }
   }
 
-  // Working on one sum never costs a family another from the set that they last opened.
+  // Nor does it cost a family a sum from the set that they last opened.
   claim @last_set == old @last_set
   claim every sheet in old @sheets {
     if @last_set.has(sheet.problem) and sheet.problem != attempt.work.problem { @sheets.has(sheet) }
   }
 
   Attempt { work, trouble } = attempt
+  spared = @last_set + (on_screen?.sums else [])
   @sheets.retain(sheet => sheet.problem != work.problem)
   if @sheets.size >= most_kept
-      and @sheets.find_where(sheet => not @last_set.has(sheet.problem)) is some(oldest) {
+      and @sheets.find_where(sheet => not spared.has(sheet.problem)) is some(oldest) {
     _ = @sheets.remove(oldest)
   }
 
