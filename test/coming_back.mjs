@@ -39,3 +39,59 @@ inChromium("after Back to a cached set, a new sum doesn't drop a finished one", 
     assert.deepEqual(await tab.texts("#column-tens .tally b"), [tens])
   }
 })
+
+// Goes to another tab, takes some steps there, and comes back.
+async function lookAway(open, tab, address = "/", steps = () => {}) {
+  const other = await open(address)
+  await tab.until(() => !document.hasFocus())
+  await steps(other)
+  await tab.send("Page.bringToFront")
+  await tab.until(() => document.hasFocus())
+  await tab.drawn()
+}
+
+for (const [sum, block, crossed, place, second] of [
+  ["53-27", "ten", "3", "ones", "3"],
+  ["325-168", "hundred", "2", "tens", "2"],
+]) {
+  inChromium(`on ${sum}, a top number is typed on after a look at another tab`, async open => {
+    const tab = await open(`/?set=${sum}`)
+    await tab.click(labeled(`Break 1 ${block}`))
+    await tab.click(labeled(`Cross out ${crossed} ${place}`))
+    await tab.press("1")
+    await lookAway(open, tab)
+    await tab.press(second)
+    assert.deepEqual(await tab.texts(`#written-${place} button.penciled`), [`1${second}`])
+    assert.deepEqual(await tab.texts(`#written-${place} .tag`), ["A"])
+    assert.deepEqual(await tab.note(), [`${sum.replace("-", " − ")}: started.`])
+    await tab.click(".toolbar button")
+    assert.deepEqual(await tab.texts(`#written-${place} .tag`), ["A"])
+    assert.equal(await tab.run(id => document.getElementById(id).value, `rewrite-${place}`), "")
+  })
+}
+
+for (const [key, slips] of [["Enter", " Slips: answer digit."], ["6", ""]]) {
+  inChromium(`a wrong digit waits for ${key} through a look at another tab`, async open => {
+    const tab = await open("/?set=53-27")
+    await tab.click(labeled("Answer: ones"))
+    await tab.press("7")
+    await lookAway(open, tab)
+    assert.equal(await tab.cursor(), "Answer: ones")
+    await tab.run(() => document.activeElement.select())
+    await tab.press(key)
+    assert.deepEqual(await tab.note(), [`53 − 27: started.${slips}`])
+  })
+}
+
+for (const [change, slips] of [["Take 1 one", " Slips: answer digit."], ["Answer: ones", ""]]) {
+  inChromium(`a digit is judged only if it's still the one typed, after ${change}`, async open => {
+    const tab = await open("/?set=53-27")
+    await tab.click(labeled("Answer: ones"))
+    await tab.press("7")
+    await lookAway(open, tab, "/?set=53-27", async other => {
+      await other.click(labeled(change))
+      await other.press("1")
+    })
+    assert.deepEqual(await tab.note(), [`53 − 27: started.${slips}`])
+  })
+}

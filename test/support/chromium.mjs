@@ -137,6 +137,19 @@ class Tab {
     await this.drawn()
   }
 
+  // A key is a digit or a name such as "Enter".
+  async press(...keys) {
+    for (const key of keys) {
+      const text = key === "Enter" ? "\r" : key
+      await this.send("Input.dispatchKeyEvent", { type: "keyDown", key, text })
+      await this.send("Input.dispatchKeyEvent", { type: "keyUp", key })
+      await this.drawn()
+    }
+  }
+
+  // The name of the field that has the cursor.
+  cursor() { return this.run(() => document.querySelector("input:focus")?.ariaLabel) }
+
   // The note's lines about the sums.
   async note() {
     await this.click(".strip > button")
