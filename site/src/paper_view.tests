@@ -303,3 +303,57 @@ test "on a phone, the last number leaves no field with the cursor, and the page 
   type_on(tab, "6")
   expect cursor_in(tab) is none and tab.bounding_box(css("html")).y == 0.0
 }
+
+// Two browsers on one sum, which are given the same random work. Its tens may become 1, 11 or 12.
+fn twins() -> [BrowserTab; 2] {
+  [open_tab("/?sum=325-168", browser: "one"), open_tab("/?sum=325-168", browser: "other")]
+}
+
+const field_keys: List<Text> = ["1", "1", "2", "5", "7", "backspace", "enter"]
+
+const controls: List<Text> = [
+  "#column-hundreds .trade:last-child",
+  "#column-tens .trade:last-child",
+  "#number-hundreds-0",
+  "#number-tens-0",
+  "#number-tens-1",
+  "#number-ones-0",
+  "#rewrite-tens",
+  "#answer-tens",
+  "#answer-ones",
+  ".toolbar button:first-child",
+]
+
+// Presses a key or a control in both. Starting over now and then keeps some of the marks right.
+fn take_turn(tabs: [BrowserTab], turn: Int) {
+  if turn % 25 == 24 and tabs[0].is_enabled("Start over") {
+    for tab in tabs { tab.click("Start over") }
+  } else if cursor_in(tabs[0]) is not none and Random.below(4) > 0 {
+    key = field_keys[Random.below(field_keys.size)]
+    for tab in tabs { tab.press(key) }
+  } else {
+    usable = controls.filter(control => tabs[0].count(css("{control}:enabled")) == 1)
+    control = usable[Random.below(usable.size)]
+    for tab in tabs { tab.click(css(control)) }
+  }
+}
+
+// What's shown, where the cursor is, and what's saved, which includes the slips.
+fn state_of(tab: BrowserTab) -> (Text, Text?, Text?) {
+  (tab.screen(), cursor_in(tab), tab.stored(:local, "place-blocks"))
+}
+
+test "looking at another window changes nothing, whenever it happens" {
+  set_time_limit(120s)
+  [steady, distracted] = twins()
+  for turn in 0..200 {
+    take_turn([steady, distracted], turn)
+
+    // A field gets these events when its window loses the focus and regains it.
+    if cursor_in(distracted) is some(field) {
+      for event in ["blur", "focus"] { distracted.fire_event(field, event) }
+    }
+
+    expect state_of(distracted) == state_of(steady)
+  }
+}
