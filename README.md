@@ -40,15 +40,16 @@ Chromium.
   far each has got, and on which side more are hidden. **Next sum** goes to the next that isn't done.
 - **Note for the teacher** gives each sum's state, its Show me steps and its slips, as text to copy.
   A slip is a mark that's a mistake when it's made, and a typed number is made when its field is
-  left or Enter is pressed. Only Start over clears a sum's slips and Show me steps.
+  left or Enter is pressed. Looking at another tab, window or app isn't leaving it. Only Start over
+  clears a sum's slips and Show me steps.
 
 ## Its rules
 
 ### Must hold
 
 - Working on a sum of a set never loses the work on another sum of that set.
-- The note never blames right work. Any valid order of trades, with right marks written early or
-  late, gives no slip.
+- The note never blames right work, or a number that the parent never entered. Any valid order of
+  trades, with right marks written early or late, gives no slip.
 - The strip and the note call a sum done just when the sum itself is done.
 - A set's link gives back exactly the teacher's sums, in order.
 - Moving on never makes, changes or erases a mark, and never moves a block.
@@ -191,7 +192,8 @@ only such marks under them (school.stet).
 - With hints off, the coach says that too many were taken whenever a tray has too many.
 - A typed number is also made when the parent does something else on the mat or the paper, or goes
   to another sum, since a touch screen may leave the focus in its field. One that's still being typed
-  at a reload stays on the paper, but is no slip. Nor is passing through a field without typing.
+  at a reload stays on the paper, but is no slip. Nor is one that a second tab changes first, or
+  passing through a field without typing.
 - Pasting a right number counts as typing it. One that's reached by deleting waits for Enter or a tap
   elsewhere, neither of which takes the cursor to the next field.
 - The cursor also goes to a crossing-out that's a mistake, but not to one that has a wrong number.

@@ -144,7 +144,7 @@ pub spec fn Paper.has(self, mark: Mark) -> Bool {
 }
 
 // The number that's written as this mark, if it's that kind of mark.
-pub spec fn Paper.number(self, mark: Mark) -> Number? {
+pub fn Paper.number(self, mark: Mark) -> Number? {
   match mark {
     :rewrite(place, level) => @column(place).rewrites.get(level)
     :answer(place) => @column(place).answer

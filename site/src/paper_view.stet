@@ -1,4 +1,5 @@
 // The written column sum.
+import browser
 import widgets/shortcuts
 import ./cursor
 import ./hint
@@ -62,12 +63,11 @@ view PencilRest(field: Str) {
 // being typed or wrong. After that it's a button, like the rest. A tap crosses it out either way,
 // unless it's wrong.
 view TopNumbers(place: Place) {
-  var is_typing = false
   live column = session.work.paper.column(place)
-  live open_level = level_of_field(place, @is_typing)
+  live open_level = level_of_field(place)
 
   fn finish_typing() {
-    @is_typing = false
+    session.enter_number()
     if @open_level is none { Window.focus("number-{place.name}-{@column.rewrites.size}") }
   }
 
@@ -82,16 +82,12 @@ view TopNumbers(place: Place) {
           class.hinted={is_hinted(:rewrite(place, level)) or is_hinted(:crossing(place, level + 1))}
           aria-label="New number of {place.name}"
           number={@column.rewrites.get(level)}
-          on.write={
-            @is_typing = true
-            draw(:rewrite(place, level, value))
-          }
+          on.write={draw(:rewrite(place, level, value))}
           on.typed={move_on(:rewrite(place, level))}
           on.clear={draw(:erase(:rewrite(place, level)))}
           on.click={
             if not @column.is_top_crossed and not is_wrong(place, level) { cross_out(place) }
           }
-          on.blur={@is_typing = false}
           on.keydown.enter.prevent={finish_typing()}
         />
         <Partners
@@ -105,9 +101,10 @@ view TopNumbers(place: Place) {
   </div>
 }
 
-fn level_of_field(place: Place, is_typing: Bool) -> Size? {
+fn level_of_field(place: Place) -> Size? {
   column = session.work.paper.column(place)
   level = try Size.of(column.crossings() - 1)
+  is_typing = session.being_typed == Mark.rewrite(place, level)
   if column.is_top_crossed or is_typing or is_wrong(place, level) { level } else { none }
 }
 
@@ -179,7 +176,8 @@ view AnswerDigit(place: Place) {
 
 // Anything but a number that the mat could hold is ignored. `on.typed` follows `on.write`, unless
 // the number came of deleting or undoing.
-view NumberField(number: Number?, on.write: Number, on.typed, on.clear, ...input) {
+view NumberField(id: HtmlName, number: Number?, on.write: Number, on.typed, on.clear, ...input) {
+  var is_looking_away = false
   live text: Text = if number is some(written) { "{written}" } else { "" }
 
   fn read(typed: Str, input_type: Str) {
@@ -190,23 +188,31 @@ view NumberField(number: Number?, on.write: Number, on.typed, on.clear, ...input
     }
   }
 
+  // A field is also blurred when the parent looks at another tab, window or app. That isn't leaving
+  // it, and it's then still the page's active element.
+  fn lose_focus() {
+    @is_looking_away = document.active_element?.id == id
+    if not @is_looking_away { session.enter_number() }
+  }
+
   // A field keeps the Undo key to itself, but one that the cursor has only just come to has nothing
   // of its own to undo.
   fn pass_on_undo(press: KeyEvent) {
-    if shortcuts.keys_of(press) == "mod+z" and number is none and not session.is_typing() {
+    if shortcuts.keys_of(press) == "mod+z" and number is none and session.being_typed is none {
       press.prevent_default()
       session.step_back()
     }
   }
 
   <input
+    id={id}
     class="penciled"
     inputmode="numeric"
     autocomplete="off"
     value={@text}
-    on.focus={session.finish_number()}
+    on.focus={if not @is_looking_away { session.finish_number() }}
     on.input={read(value, event.input_type)}
-    on.blur={session.enter_number()}
+    on.blur={lose_focus()}
     on.keydown={pass_on_undo(event)}
     on.keydown.enter={session.enter_number()}
     ...

@@ -38,7 +38,7 @@ pub data UndoStep { work: Work, cleared: Trouble = Trouble {} }
 pub var history = undo.History<UndoStep>.new()
 
 // A number that's on the paper, but isn't judged yet, since it may be the 1 of a 13.
-var being_typed: Mark? = none
+pub var being_typed: Mark? = none
 
 // What has just been done, for the page to animate and talk about.
 pub var latest: Act? = none
@@ -95,10 +95,19 @@ fn follow_other_tab() {
 }
 
 fn take_up(take kept: Attempt) {
-  @work = kept.work
+  replace_work(kept.work)
   @trouble = kept.trouble
   @history.clear()
   @latest = none
+}
+
+// If this changes the number that's being typed, what's left there isn't the parent's to enter.
+fn replace_work(take next: Work) {
+  if @being_typed is some(mark) and next.paper.number(mark) != @work.paper.number(mark) {
+    @being_typed = none
+  }
+
+  @work = next
 }
 
 pub fn go_to(next: Problem) { router.push("?sum={next.slug()}") }
@@ -133,8 +142,6 @@ pub fn perform(act: Act) {
   carry_out(act)
   if act is :pencil(stroke) and stroke.is_number() { @being_typed = mark } else { judge(mark) }
 }
-
-pub fn is_typing() -> Bool { @being_typed is not none }
 
 pub fn enter_number() { judge(@being_typed.take()) }
 
