@@ -291,6 +291,31 @@ test "with no field to go to, Enter marks nothing and Tab goes on from the same 
   expect tab.value("Answer: tens") == "2" and tab.is_focused("Cross out 3 ones")
 }
 
+test "more presses of Enter don't cross out a right number that was reached by deleting" {
+  tab = open_tab("/?set=53-27")
+  tab.click("Break 1 ten")
+  tab.click("Cross out 5 tens")
+  for key in ["6", "4", "left", "backspace"] { tab.press(key) }
+  for _ in 0..3 {
+    tab.press("enter")
+    expect new_numbers(tab) == ["4"] and tab.texts(css(".crossed")) == ["5"]
+  }
+
+  expect tab.texts(css("#written-tens .tag")) == ["A"]
+  expect note_line(tab) == "53 − 27: started."
+}
+
+test "Enter crosses out a number that has waited for it only after Tab has gone to that number" {
+  tab = open_tab("/?set=423-168")
+  tab.click("Break 1 ten")
+  tab.click("Cross out 2 tens")
+  for key in ["1", "enter", "enter"] { tab.press(key) }
+  expect new_numbers(tab) == ["1"] and tab.texts(css(".crossed")) == ["2"]
+  for key in each("shift+tab", "shift+tab shift+tab tab").words() { tab.press(key) }
+  tab.press("enter")
+  expect tab.texts(css(".crossed")) == ["2", "1"]
+}
+
 test "on a phone, the last number leaves no field with the cursor, and the page doesn't scroll" {
   tab = open_blank_tab()
   tab.add_touch_screen()
