@@ -382,3 +382,20 @@ test "looking at another window changes nothing, whenever it happens" {
     expect state_of(distracted) == state_of(steady)
   }
 }
+
+test "once a number is entered, Enter does nothing, whatever the number and however it got there" {
+  set_time_limit(120s)
+  tab = open_tab("/?sum=325-168")
+  for turn in 0..200 {
+    was_in_field = cursor_in(tab) is not none
+    take_turn([tab], turn)
+    if was_in_field and tab.count(css("button:focus")) == 0 and Random.below(2) == 0 {
+      tab.press("enter")
+      entered = state_of(tab)
+      for _ in 0..2 {
+        tab.press("enter")
+        expect state_of(tab) == entered
+      }
+    }
+  }
+}
