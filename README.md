@@ -12,13 +12,6 @@ Chromium.
     stet test --thorough --scripts
     stet release                      # writes the site to site/dist
 
-## Open question for the owner
-
-- May one kind of right number still need Enter or a tap elsewhere? On 325 − 168 the tens may become
-  1, 11 or 12. Moving on after the 1 would put the next digit in another column, as a slip, and the
-  note must never blame right work. So a right top number waits in its field if it's also the start
-  of a longer one that would be right there.
-
 ## Using it
 
 - **On the mat,** use Break, Join and Take, or drag a block right, left or down. Tapping a column's
@@ -30,7 +23,10 @@ Chromium.
   answer digit, if the mat is finished, it goes to the nearest empty box, or the left one in a tie,
   and skips zeros at the front. Otherwise no field has it, and Tab goes on from the same place. A
   wrong number stays in its field. Tapping into a field, deleting digits and Show me never move the
-  cursor on.
+  cursor on. Once a number is entered, Enter does nothing more.
+- **A right top number that begins a longer right one waits** for Enter or a tap elsewhere. On
+  325 − 168 the tens may become 1, 11 or 12. The limit of this is that a digit typed straight after
+  the 1 joins it, even if it was meant for another column, and may make a slip.
 - **Hint** gives the next step and something to say about it. **Show me** takes that step.
 - **New sum** has six kinds of sum, and takes your own numbers. A teacher can link to any sum, as in
   `?sum=403-168`. The browser keeps the work on 30 sums. It drops the one that was changed longest
@@ -197,8 +193,7 @@ only such marks under them (school.stet).
 - Pasting a right number counts as typing it. One that's reached by deleting waits for Enter or a tap
   elsewhere, neither of which takes the cursor to the next field.
 - The cursor also goes to a crossing-out that's a mistake, but not to one that has a wrong number.
-- Enter does nothing just after the page has moved on. The Undo key works in an empty field, until
-  something is typed there, and leaves the cursor where it is.
+- The Undo key works in an empty field, until something is typed there, and leaves the cursor where it is.
 - Undoing Start over adds the slips and Show me steps that it cleared to any that came since.
 - In a set, the address also names the open sum, as in `&sum=53-27`. One that isn't in the set is
   ignored. An empty place in a set's link, as in `?set=58-23_`, counts as damage.

@@ -68,7 +68,7 @@ view TopNumbers(place: Place) {
 
   fn finish_typing() {
     session.enter_number()
-    if @open_level is none { Window.focus("number-{place.name}-{@column.rewrites.size}") }
+    if @open_level is none { Window.focus("after-rewrite-{place.name}") }
   }
 
   <div class="tops">
@@ -125,7 +125,6 @@ view TopNumber(place: Place, level: Size) {
       class.penciled={level > 0}
       class.crossed={@is_crossed}
       class.hinted={is_hinted(:crossing(place, level))}
-      id="number-{place.name}-{level}"
       aria-label="Cross out {place.amount(@number)}"
       aria-pressed={@is_crossed}
       on.click={if @is_crossed { draw(:erase(:crossing(place, level))) } else { cross_out(place) }}

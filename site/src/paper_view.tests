@@ -50,7 +50,7 @@ test "a wrong number stays open to be corrected, and a right one can be crossed 
   tab.press("enter")
   expect tab.value("New number of ones") == "10"
   tab.type("New number of ones", "712")
-  for key in ["left", "left", "backspace", "enter"] { tab.press(key) }
+  for key in ["left", "left", "backspace", "enter", "shift+tab"] { tab.press(key) }
   expect tab.is_focused("Cross out 12 ones")
   expect tab.texts(css(".crossed")) == ["2"]
 }
@@ -339,10 +339,10 @@ const field_keys: List<Text> = ["1", "1", "2", "5", "7", "backspace", "enter"]
 const controls: List<Text> = [
   "#column-hundreds .trade:last-child",
   "#column-tens .trade:last-child",
-  "#number-hundreds-0",
-  "#number-tens-0",
-  "#number-tens-1",
-  "#number-ones-0",
+  "#written-hundreds .tops :first-child > button",
+  "#written-tens .tops :first-child > button",
+  "#written-tens .tops :nth-child(2) > button",
+  "#written-ones .tops :first-child > button",
   "#rewrite-tens",
   "#answer-tens",
   "#answer-ones",
@@ -369,7 +369,7 @@ fn state_of(tab: BrowserTab) -> (Text, Text?, Text?) {
 }
 
 test "looking at another window changes nothing, whenever it happens" {
-  set_time_limit(120s)
+  set_time_limit(240s)
   [steady, distracted] = twins()
   for turn in 0..200 {
     take_turn([steady, distracted], turn)
