@@ -202,6 +202,62 @@ test "the Undo key takes back one number at a time from the field that the curso
   expect answer(tab) == ["", "", ""]
 }
 
+test "the Undo key takes back the newest step, and not what was typed in another field" {
+  tab = open_tab("/?set=53-27")
+  tab.click("Answer: ones")
+  for key in ["7", "ctrl+a", "6"] { tab.press(key) }
+  tab.click("Break 1 ten")
+  tab.click("Cross out 5 tens")
+  for key in ["6", "ctrl+z"] { tab.press(key) }
+  expect tab.value("New number of tens") == "" and tab.texts(css(".crossed")) == ["5"]
+  tab.press("ctrl+z")
+  expect tab.count(css(".crossed")) == 0 and tab.value("Answer: ones") == "6"
+  expect note_line(tab) == "53 − 27: started."
+  tab.press("ctrl+z")
+  expect tab.count(css("#pile-tens .block")) == 5 and tab.value("Answer: ones") == "6"
+  tab.press("ctrl+z")
+  expect tab.value("Answer: ones") == ""
+}
+
+fn answer_and_blocks(tab: BrowserTab) -> Text {
+  blocks = tab.texts(css(".tally b"))[2..].join("|")
+  "{tab.value("Answer: tens")}|{tab.value("Answer: ones")}|{blocks}"
+}
+
+test "the Undo key goes on from the answer to the blocks, and the redo keys do nothing" {
+  tab = open_tab("/?set=53-27")
+  tab.click("Break 1 ten")
+  take_away(tab, 27)
+  tab.click("Answer: tens")
+  type_on(tab, "27")
+  for left in [
+    "2||2 tens|6 ones",
+    "||2 tens|6 ones",
+    "||3 tens|6 ones",
+    "||4 tens|6 ones",
+    "||4 tens|7 ones",
+  ] {
+    tab.press("ctrl+z")
+    expect answer_and_blocks(tab) == left
+  }
+
+  for control in ["Answer: ones", "Answer: tens", "Hint"] {
+    for key in ["ctrl+y", "ctrl+shift+z"] {
+      tab.press_in(control, key)
+      expect answer_and_blocks(tab) == "||4 tens|7 ones" and tab.is_focused(control)
+    }
+  }
+
+  expect note_line(tab) == "53 − 27: started."
+}
+
+test "a wrong number that the Undo key brings back was never entered, and is no slip" {
+  tab = open_tab("/?set=53-27")
+  tab.click("Answer: ones")
+  for key in ["7", "backspace", "ctrl+z"] { tab.press(key) }
+  expect tab.value("Answer: ones") == "7" and note_line(tab) == "53 − 27: started."
+}
+
 test "the cursor goes on to another box only if the mat is finished, and skips front zeros" {
   tab = open_tab("/?sum=58-23")
   take_away(tab, 3)

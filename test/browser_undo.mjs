@@ -1,0 +1,74 @@
+#!/usr/bin/env node
+// The browser has an undo and redo of its own, with one list of edits for all the page's fields.
+import assert from "node:assert/strict"
+import { inChromium, labeled } from "./support/chromium.mjs"
+
+// Picks Undo or Redo from the Edit menu, which presses no key that the page knows.
+async function pick(tab, command) {
+  await tab.send("Input.dispatchKeyEvent", { type: "rawKeyDown", commands: [command] })
+  await tab.drawn()
+}
+
+async function pressUndoKey(tab) {
+  const key = { key: "z", code: "KeyZ", windowsVirtualKeyCode: 90, modifiers: 2 }
+  for (const type of ["rawKeyDown", "keyUp"]) await tab.send("Input.dispatchKeyEvent", { type, ...key })
+  await tab.drawn()
+}
+
+// What's in the paper's fields, what's saved, and what has the focus.
+const stateOf = tab => tab.run(() => [
+  [...document.querySelectorAll(".paper input")].map(field => field.value),
+  localStorage.getItem("place-blocks"),
+  document.activeElement.cloneNode().outerHTML,
+])
+
+// Leaves a right answer, with a wrong 7 among the browser's edits.
+async function withAnswer(open) {
+  const tab = await open("/?set=53-27")
+  await tab.click(labeled("Answer: ones"))
+  await tab.press("7")
+  await tab.run(() => document.activeElement.select())
+  await tab.press("6")
+  await tab.click(labeled("Answer: tens"))
+  await tab.press("2")
+  return tab
+}
+
+const newSum = ".toolbar button:nth-child(3)"
+
+for (const [where, clicks, keys = []] of [
+  ["at rest", []],
+  ["in an answer box", [labeled("Answer: ones")]],
+  ["in a half-typed number", [labeled("Cross out 3 ones")], ["1"]],
+  ["on a button", [labeled("Break 1 ten")]],
+  ["on nothing", ["h1"]],
+  ["in a dialog", [".strip > button"]],
+  ["in a dialog's text box", [newSum, "dialog input"]],
+]) {
+  inChromium(`the Edit menu changes nothing with the focus ${where}`, async open => {
+    const tab = await withAnswer(open)
+    for (const selector of clicks) await tab.click(selector)
+    await tab.press(...keys)
+    const before = await stateOf(tab)
+    for (const command of [...Array(5).fill("undo"), ...Array(5).fill("redo")]) {
+      await pick(tab, command)
+      assert.deepEqual(await stateOf(tab), before)
+    }
+  })
+}
+
+inChromium("a dialog's text box keeps its own undo, which stops short of the paper", async open => {
+  const tab = await withAnswer(open)
+  const typed = () => tab.run(() => document.querySelector("dialog input").value)
+  for (const selector of [newSum, "dialog input"]) await tab.click(selector)
+  const before = await stateOf(tab)
+  await tab.press("4", "2")
+  await pressUndoKey(tab)
+  assert.equal(await typed(), "")
+  await pick(tab, "redo")
+  assert.equal(await typed(), "42")
+  for (let press = 0; press < 5; press++) await pressUndoKey(tab)
+  assert.deepEqual(await stateOf(tab), before)
+  await tab.press("9")
+  assert.equal(await typed(), "9")
+})
