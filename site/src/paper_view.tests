@@ -1,4 +1,5 @@
 import test_tabs { BrowserTab, css, open_blank_tab, open_tab }
+import ./slips { Slip }
 
 with test_tabs
 
@@ -452,6 +453,32 @@ test "once a number is entered, Enter does nothing, whatever the number and howe
         tab.press("enter")
         expect state_of(tab) == entered
       }
+    }
+  }
+}
+
+fn slips_in(tab: BrowserTab) -> List<Text> {
+  saved = tab.stored(:local, "place-blocks") else ""
+  Slip.all.map(slip => "{slip.name}").filter(name => saved.contains(name))
+}
+
+test "the Undo key does just what the button does, and neither it nor the redo keys make a slip" {
+  set_time_limit(240s)
+  [by_key, by_button] = twins()
+  for turn in 0..150 {
+    take_turn([by_key, by_button], turn)
+    while Random.below(4) == 0 and by_button.is_enabled("Undo") {
+      slips = slips_in(by_key)
+      for key in ["ctrl+z", "ctrl+y", "ctrl+shift+z"] { by_key.press(key) }
+
+      // This leaves the focus where it is, as a touch screen may.
+      by_button.fire_event("Undo", "click")
+      expect state_of(by_key) == state_of(by_button)
+      if cursor_in(by_key) is not none and Random.below(2) == 0 {
+        for tab in [by_key, by_button] { tab.press("enter") }
+      }
+
+      expect slips_in(by_key) == slips
     }
   }
 }
