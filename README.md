@@ -27,6 +27,9 @@ Chromium.
 - **A right top number that begins a longer right one waits** for Enter or a tap elsewhere. On
   325 − 168 the tens may become 1, 11 or 12. The limit of this is that a digit typed straight after
   the 1 joins it, even if it was meant for another column, and may make a slip.
+- **Undo** takes back the newest step, and so does Ctrl+Z or ⌘Z, even in a field of the paper. A
+  number that the key takes away while it's being typed is no slip. There's no redo, and the
+  browser's own undo and redo work only in a dialog's text boxes.
 - **Hint** gives the next step and something to say about it. **Show me** takes that step.
 - **New sum** has six kinds of sum, and takes your own numbers. A teacher can link to any sum, as in
   `?sum=403-168`. The browser keeps the work on 30 sums. It drops the one that was changed longest
@@ -46,6 +49,7 @@ Chromium.
 - Working on a sum of a set never loses the work on another sum of that set.
 - The note never blames right work, or a number that the parent never entered. Any valid order of
   trades, with right marks written early or late, gives no slip.
+- The Undo key and the Undo button take back the same steps, newest first.
 - The strip and the note call a sum done just when the sum itself is done.
 - A set's link gives back exactly the teacher's sums, in order.
 - Moving on never makes, changes or erases a mark, and never moves a block.
@@ -193,7 +197,8 @@ only such marks under them (school.stet).
 - Pasting a right number counts as typing it. One that's reached by deleting waits for Enter or a tap
   elsewhere, neither of which takes the cursor to the next field.
 - The cursor also goes to a crossing-out that's a mistake, but not to one that has a wrong number.
-- The Undo key works in an empty field, until something is typed there, and leaves the cursor where it is.
+- A number that Undo brings back isn't judged until it's typed again. The Undo key leaves the cursor
+  where it is, if that field is still there.
 - Undoing Start over adds the slips and Show me steps that it cleared to any that came since.
 - In a set, the address also names the open sum, as in `&sum=53-27`. One that isn't in the set is
   ignored. An empty place in a set's link, as in `?set=58-23_`, counts as damage.

@@ -72,3 +72,14 @@ inChromium("a dialog's text box keeps its own undo, which stops short of the pap
   await tab.press("9")
   assert.equal(await typed(), "9")
 })
+
+// A script's undo stands in for a browser that gives no warning of one.
+inChromium("an undo that can't be refused leaves the paper as it was", async open => {
+  const tab = await withAnswer(open)
+  const [fields, saved] = await stateOf(tab)
+  for (const command of ["undo", "undo", "undo", "redo", "redo", "redo"]) {
+    await tab.run(command => document.execCommand(command), command)
+    await tab.drawn()
+    assert.deepEqual((await stateOf(tab)).slice(0, 2), [fields, saved])
+  }
+})

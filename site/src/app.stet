@@ -31,7 +31,15 @@ view Page() {
     shortcuts.Command { id: Shortcut.undo, label: "Undo", keys: "mod+z" }
   }
 
-  <main on.keydown={if @listener.press(event, [@command]) is some(shortcut) { run(shortcut) }}>
+  // The listener would leave the Undo key to a field, but the paper's fields have no undo of their
+  // own. A dialog's do, and their keys never get here.
+  fn hear(press: KeyEvent) {
+    if @listener.press(KeyEvent { ..press, in_text_field: false }, [@command]) is some(shortcut) {
+      run(shortcut)
+    }
+  }
+
+  <main on.keydown={hear(event)}>
     <header class.in-set={session.set is not none}>
       <hgroup>
         <h1>"Subtraction with place blocks"</h1>

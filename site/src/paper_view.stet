@@ -1,6 +1,5 @@
 // The written column sum.
 import browser
-import widgets/shortcuts
 import ./cursor
 import ./hint
 import ./pairing
@@ -174,12 +173,13 @@ view AnswerDigit(place: Place) {
 }
 
 // Anything but a number that the mat could hold is ignored. `on.typed` follows `on.write`, unless
-// the number came of deleting or undoing.
+// the number came of deleting.
 view NumberField(id: HtmlName, number: Number?, on.write: Number, on.typed, on.clear, ...input) {
   var is_looking_away = false
   live text: Text = if number is some(written) { "{written}" } else { "" }
 
   fn read(typed: Str, input_type: Str) {
+    if is_browser_undo(input_type) { return }
     if typed.is_blank() { return on.clear() }
     if typed.trim().parse_digits(10) is some(parsed) and Number.of(parsed) is some(written) {
       on.write(written)
@@ -194,15 +194,6 @@ view NumberField(id: HtmlName, number: Number?, on.write: Number, on.typed, on.c
     if not @is_looking_away { session.enter_number() }
   }
 
-  // A field keeps the Undo key to itself, but one that the cursor has only just come to has nothing
-  // of its own to undo.
-  fn pass_on_undo(press: KeyEvent) {
-    if shortcuts.keys_of(press) == "mod+z" and number is none and session.being_typed is none {
-      press.prevent_default()
-      session.step_back()
-    }
-  }
-
   <input
     id={id}
     class="penciled"
@@ -210,13 +201,17 @@ view NumberField(id: HtmlName, number: Number?, on.write: Number, on.typed, on.c
     autocomplete="off"
     value={@text}
     on.focus={if not @is_looking_away { session.finish_number() }}
+    on.beforeinput={if is_browser_undo(event.input_type) { event.prevent_default() }}
     on.input={read(value, event.input_type)}
     on.blur={lose_focus()}
-    on.keydown={pass_on_undo(event)}
     on.keydown.enter={session.enter_number()}
     ...
   />
 }
+
+// The browser's own undo and redo know only what was typed, in whichever field, so they're refused.
+// Where that can't be done beforehand, the field goes back to the number that's on the paper.
+fn is_browser_undo(input_type: Str) -> Bool { input_type.starts_with("history") }
 
 view Partners(mark: Mark) {
   live steps = pairing.partners(session.work, mark)

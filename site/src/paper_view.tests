@@ -409,7 +409,12 @@ const controls: List<Text> = [
 // Presses a key or a control in both. Starting over now and then keeps some of the marks right.
 fn take_turn(tabs: [BrowserTab], turn: Int) {
   if turn % 25 == 24 and tabs[0].is_enabled("Start over") {
-    for tab in tabs { tab.click("Start over") }
+    for tab in tabs {
+      tab.click("Start over")
+
+      // Otherwise Undo could bring back the slips from before.
+      tab.reload()
+    }
   } else if cursor_in(tabs[0]) is not none and Random.below(4) > 0 {
     key = field_keys[Random.below(field_keys.size)]
     for tab in tabs { tab.press(key) }

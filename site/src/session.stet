@@ -180,7 +180,7 @@ pub fn finish_number() {
 pub fn step_back() {
   var step = UndoStep { work: @work }
   if not @history.undo(edit step) { return }
-  @work = step.work
+  replace_work(step.work)
   @trouble = @trouble.plus(step.cleared)
   note_change(none)
 }
