@@ -52,3 +52,50 @@ for (const device of [laptop, phone]) {
     assert.deepEqual(await tab.texts("#taken-tens"), ["3 of 6 taken"])
   })
 }
+
+// Runs in the page. It presses a control and steps through the animations that follow. At each step,
+// every point of the window has to belong to the same control as it does when they're over.
+async function watchPress(selector) {
+  function controls() {
+    const found = new Map()
+    for (let x = 0; x < innerWidth; x += 12) {
+      for (let y = 0; y < innerHeight; y += 12) {
+        found.set(`${x}, ${y}`, document.elementFromPoint(x, y)?.closest("button, input, .blocks"))
+      }
+    }
+    return found
+  }
+
+  document.querySelector(selector).click()
+  await new Promise(requestAnimationFrame)
+  const animations = document.getAnimations()
+  const moments = [0, 0.1, 0.25, 0.5, 0.75].map(share => {
+    for (const it of animations) {
+      it.pause()
+      it.currentTime = share * it.effect.getComputedTiming().endTime
+    }
+    return controls()
+  })
+
+  const moving = animations.filter(it => it.effect.target.matches(".block, .slot")).length
+  for (const it of animations) it.finish()
+  const stolen = [...controls()].filter(([at, control]) => moments.some(then => then.get(at) !== control))
+  return { moving, stolen: stolen.map(([at]) => at) }
+}
+
+for (const device of [laptop, phone]) {
+  inChromium(`on a ${device.name}, the blocks move, and nothing that moves takes a press`, async open => {
+    const tab = await openOn(device, open, "/?set=9999-8888")
+    const moves = [
+      ...["thousand", "hundred", "ten", "one"].flatMap(it => [`Take 1 ${it}`, `Put back 1 ${it}`]),
+      ...["Break 1 thousand", "Join 10 hundreds", "Break 1 hundred", "Join 10 tens"],
+      ...["Break 1 ten", "Join 10 ones"],
+    ]
+
+    for (const label of [...moves, "Cross out 9 tens"]) {
+      const { moving, stolen } = await tab.run(watchPress, labeled(label))
+      assert.equal(moving > 0, moves.includes(label), label)
+      assert.equal(stolen.length, 0, `after ${label}, a press at ${stolen[0]} would go astray`)
+    }
+  })
+}
