@@ -15,7 +15,7 @@ Chromium.
 ## Using it
 
 - **On the mat,** use Break, Join and Take, or drag a block right, left or down. Tapping a column's
-  blocks takes one, and tapping its tray puts one back.
+  blocks takes one, and tapping its tray puts one back. Each press counts, even while blocks move.
 - **On the paper,** tap a top number to cross it out, and type the new one. Type the answer under
   the line. A letter shows which trade a mark belongs to, and a ? that it has no partner.
 - **A right number needs no Enter,** even if it's early, unless it's the start of a longer right one.

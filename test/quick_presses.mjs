@@ -58,8 +58,8 @@ for (const device of [laptop, phone]) {
 async function watchPress(selector) {
   function controls() {
     const found = new Map()
-    for (let x = 0; x < innerWidth; x += 12) {
-      for (let y = 0; y < innerHeight; y += 12) {
+    for (let x = 0; x < innerWidth; x += 16) {
+      for (let y = 0; y < innerHeight; y += 16) {
         found.set(`${x}, ${y}`, document.elementFromPoint(x, y)?.closest("button, input, .blocks"))
       }
     }

@@ -86,6 +86,9 @@
 .balance { margin: 0; padding: 0.5rem; color: #3f2d14; background: #dcc293; text-align: center }
 .balance b { font-size: 1.2rem; font-variant-numeric: tabular-nums }
 
+/* A falling block passes over the pile and the buttons, and mustn't take their presses. */
+.slots { pointer-events: none }
+
 @media (prefers-reduced-motion: no-preference) {
   .slot.filled { animation: drop 0.35s ease-out }
 }
