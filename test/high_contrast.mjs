@@ -1,0 +1,79 @@
+#!/usr/bin/env node
+// With forced colors on, as in a Windows contrast theme.
+import assert from "node:assert/strict"
+import { inChromium, labeled } from "./support/chromium.mjs"
+
+// Runs in the page. For the words and strokes in these elements, it gives the contrast, from 1 to
+// 21, with what's behind them, and that backdrop's color.
+function inksIn(selector) {
+  const over = (back, color) => {
+    const [red, green, blue, alpha = 1] = color.match(/[\d.]+/g).map(Number)
+    return [red, green, blue].map((part, at) => part * alpha + back[at] * (1 - alpha))
+  }
+
+  const behind = element => element
+    ? over(behind(element.parentElement), getComputedStyle(element).backgroundColor)
+    : [255, 255, 255]
+
+  const brightness = color => color
+    .map(part => part / 255)
+    .map(part => part <= 0.04045 ? part / 12.92 : ((part + 0.055) / 1.055) ** 2.4)
+    .reduce((sum, part, at) => sum + part * [0.2126, 0.7152, 0.0722][at], 0.05)
+
+  function ink(name, element, color) {
+    const back = behind(element)
+    const ratio = brightness(over(back, color)) / brightness(back)
+    return { name, back, contrast: Math.max(ratio, 1 / ratio) }
+  }
+
+  for (const animation of document.getAnimations()) animation.finish()
+  return [...document.querySelectorAll(selector)].flatMap(element => [
+    ...[...element.childNodes]
+      .filter(node => node instanceof Text && node.data.trim())
+      .map(words => ink(words.data, element, getComputedStyle(element).color)),
+    ...element.matches(".crossed")
+      ? [ink("a stroke", element, getComputedStyle(element, "::after").backgroundColor)]
+      : [],
+  ])
+}
+
+const pointAt = async (tab, selector) => tab.mouse("mouseMoved", await tab.middleOf(selector))
+
+async function openIn(theme, open, address) {
+  const tab = await open(address)
+  await tab.send("Emulation.setEmulatedMedia", {
+    features: [{ name: "forced-colors", value: "active" }, { name: "prefers-color-scheme", value: theme }],
+  })
+  return tab
+}
+
+for (const theme of ["light", "dark"]) {
+  inChromium(`in a ${theme} theme, the open sum is as clear as the other, and stands out`, async open => {
+    const tab = await openIn(theme, open, "/?set=403-168_53-27")
+    for (const state of ["not started", "started", "done"]) {
+      while ((await tab.texts("#sum-403-168 small"))[0] !== state) await tab.click(".coach .primary")
+      for (const mouseOn of ["#sum-403-168", "#sum-53-27", "h1"]) {
+        await pointAt(tab, mouseOn)
+        const inks = await tab.run(inksIn, "#sum-403-168 *")
+        const [other] = await tab.run(inksIn, "#sum-53-27 b")
+        assert.deepEqual(inks.map(ink => ink.name), ["403 − 168", state])
+        for (const { name, back, contrast } of inks) {
+          assert.ok(contrast > other.contrast - 0.1, `${name} has a contrast of ${contrast}`)
+          assert.notDeepEqual(back, other.back)
+        }
+      }
+    }
+  })
+
+  inChromium(`in a ${theme} theme, a crossed-out number and its stroke can be seen`, async open => {
+    const tab = await openIn(theme, open, "/?set=403-168_53-27")
+    await tab.click(labeled("Cross out 4 hundreds"))
+    for (const mouseOn of [".crossed", "h1"]) {
+      await pointAt(tab, mouseOn)
+      const [four, stroke] = await tab.run(inksIn, ".crossed")
+      const [zero] = await tab.run(inksIn, labeled("Cross out 0 tens"))
+      assert.ok(four.contrast > zero.contrast - 0.1, `the 4 has a contrast of ${four.contrast}`)
+      assert.ok(stroke.contrast >= 7, `its stroke has a contrast of ${stroke.contrast}`)
+    }
+  })
+}
