@@ -77,3 +77,32 @@ for (const theme of ["light", "dark"]) {
     }
   })
 }
+
+for (const theme of ["light", "dark"]) {
+  inChromium(`in a ${theme} theme, everything can be read, wherever the mouse is`, async open => {
+    const tab = await openIn(theme, open, "/?set=403-168_53-27_7-7")
+
+    async function sweep(part) {
+      const buttons = await tab.run(part => document.querySelectorAll(`${part} button`).length, part)
+      for (let nth = 0; nth < buttons; nth++) {
+        await tab.mouse("mouseMoved", await tab.middleOf(`${part} button`, nth))
+        const inks = await tab.run(inksIn, `${part} :not(:disabled, :disabled *, svg *)`)
+        assert.ok(inks.length > 0)
+        const faint = inks.filter(ink => ink.contrast < 7).map(ink => ink.name)
+        assert.deepEqual(faint, [])
+      }
+    }
+
+    // Every kind of mark, with a hint showing.
+    for (const label of ["Break 1 hundred", "Take 1 ten", "Cross out 0 tens"]) await tab.click(labeled(label))
+    await tab.press("1", "0")
+    for (const label of ["Cross out 10 tens", "Cross out 4 hundreds"]) await tab.click(labeled(label))
+    for (const control of ["#written-tens .bottom button", ".coach .primary"]) await tab.click(control)
+    await sweep("main")
+    for (const opener of [".strip > button", ".toolbar button:nth-child(3)", ".toolbar button:nth-child(4)"]) {
+      await tab.click(opener)
+      await sweep("dialog")
+      await tab.click(labeled("Close"))
+    }
+  })
+}

@@ -118,13 +118,13 @@ class Tab {
     return this.run(all => [...document.querySelectorAll(all)].map(it => it.textContent), selector)
   }
 
-  middleOf(selector) {
-    return this.run(selector => {
-      const element = document.querySelector(selector)
+  middleOf(selector, nth = 0) {
+    return this.run((selector, nth) => {
+      const element = document.querySelectorAll(selector)[nth]
       element.scrollIntoView({ block: "nearest" })
       const { x, y, width, height } = element.getBoundingClientRect()
       return { x: x + width / 2, y: y + height / 2 }
-    }, selector)
+    }, selector, nth)
   }
 
   mouse(type, point) {
