@@ -112,6 +112,13 @@ input {
   pointer-events: none;
 }
 
+/* In high contrast, the look leaves a pressed button's colors to the page. */
+@media (forced-colors: active) {
+  .figure[aria-pressed="true"] { color: ButtonText; background: ButtonFace }
+  sub.penciled { color: inherit }
+  .crossed::after { background: Highlight }
+}
+
 @media (prefers-reduced-motion: no-preference) {
   .crossed::after { animation: strike 0.25s ease-out }
 }

@@ -52,6 +52,19 @@ li { flex: none; margin: 0 }
 .pick:hover, .pick[aria-current] { border-color: var(--primary-text) }
 .pick[aria-current] { box-shadow: inset 0 0 0 1px var(--primary-text) }
 
+/* In high contrast, the look leaves the current button's colors to the page. */
+@media (forced-colors: active) {
+  .pick[aria-current] {
+    color: ButtonFace;
+    background: ButtonText;
+    border-color: ButtonText;
+    outline-color: ButtonFace;
+    box-shadow: none;
+  }
+
+  .pick[aria-current] small { color: inherit }
+}
+
 @media (max-width: 600px) {
   .strip { gap: 0.3rem }
   .summary { max-width: 3.2rem; font-size: 0.8rem; line-height: 1.15; text-align: center }
