@@ -58,8 +58,8 @@ Chromium.
 ### Proved
 
 The proofs cover the rules behind the page. When the page applies a rule, what it draws and says, and
-which move a control makes are only tested, and REVIEWS.md lists bugs there. The proofs are about
-calls that return, and assume that adding up the blocks doesn't overflow.
+which move a control makes are only tested. The proofs are about calls that return, and assume
+that adding up the blocks doesn't overflow.
 
 A column *holds* its blocks on the mat plus those in its tray. A mark's *partners* are the moves that
 it stands for. A mark with none is *early* if finishing the mat by the hints would give it one, and
@@ -155,6 +155,10 @@ only such marks under them (school.stet).
 - That slips and Show me steps outlast erasing, Undo and a reload, and are the same in two tabs.
 - That only typing moves the cursor on, that moving on leaves the paper and the mat alone, and where
   Tab goes afterward.
+- That looking at another window, or pressing Enter again, changes nothing, and that the Undo key does
+  what the button does and makes no slip. Each is tried on a long run of random work.
+- That the browser's own undo leaves the paper alone, and that nothing that moves takes a press.
+- That the words and strokes can be read in high contrast. The themes are Chromium's emulated ones.
 - The strip's signs that more sums are hidden.
 - That the page fits a 390 by 664 phone and a 1366 by 650 laptop.
 
@@ -199,6 +203,7 @@ only such marks under them (school.stet).
 - The cursor also goes to a crossing-out that's a mistake, but not to one that has a wrong number.
 - A number that Undo brings back isn't judged until it's typed again. The Undo key leaves the cursor
   where it is, if that field is still there.
+- A click on the Undo button leaves the field first, so it enters a number that's being typed.
 - Undoing Start over adds the slips and Show me steps that it cleared to any that came since.
 - In a set, the address also names the open sum, as in `&sum=53-27`. One that isn't in the set is
   ignored. An empty place in a set's link, as in `?set=58-23_`, counts as damage.
@@ -208,7 +213,8 @@ only such marks under them (school.stet).
 
 ## The code
 
-It's all in site/src.
+It's all in site/src. The scripts in test/ drive the built page in Chromium, for what a page test
+can't show. They need Node, and find Chromium on the PATH or by CHROME_PATH.
 
 | Part | Files |
 |-|-|

@@ -1,5 +1,8 @@
 # Reviews
 
+The five bugs below have been fixed. Of the cases for the owner, the first is settled as a limit that
+README.md gives, and the others stay as they are.
+
 ## 2027-01-08, of e478d38
 
 Three bugs, all in what's only tested. No proved rule was seen to fail.
