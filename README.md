@@ -58,8 +58,8 @@ Chromium.
 ### Proved
 
 The proofs cover the rules behind the page. When the page applies a rule, what it draws and says, and
-which move a control makes are only tested. The proofs are about calls that return, and assume
-that adding up the blocks doesn't overflow.
+which move a control makes are only tested. The proofs are about calls that return, and assume that
+adding up the blocks doesn't overflow.
 
 A column *holds* its blocks on the mat plus those in its tray. A mark's *partners* are the moves that
 it stands for. A mark with none is *early* if finishing the mat by the hints would give it one, and

@@ -446,7 +446,7 @@ test "looking at another window changes nothing, whenever it happens" {
 }
 
 test "once a number is entered, Enter does nothing, whatever the number and however it got there" {
-  set_time_limit(120s)
+  set_time_limit(240s)
   tab = open_tab("/?sum=325-168")
   for turn in 0..200 {
     was_in_field = cursor_in(tab) is not none

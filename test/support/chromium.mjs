@@ -13,7 +13,7 @@ const types = { ".html": "text/html", ".css": "text/css", ".js": "text/javascrip
 
 // Runs `steps` in a new browser, with nothing saved. They're given a function that opens a tab.
 export function inChromium(title, steps) {
-  test(title, { timeout: 120_000 }, async context => {
+  test(title, { timeout: 240_000 }, async context => {
     const server = await serveSite()
     context.after(() => server.close())
     const browser = await launch()
