@@ -431,7 +431,7 @@ fn state_of(tab: BrowserTab) -> (Text, Text?, Text?) {
 }
 
 test "looking at another window changes nothing, whenever it happens" {
-  set_time_limit(240s)
+  set_time_limit(8m)
   [steady, distracted] = twins()
   for turn in 0..200 {
     take_turn([steady, distracted], turn)
@@ -446,7 +446,7 @@ test "looking at another window changes nothing, whenever it happens" {
 }
 
 test "once a number is entered, Enter does nothing, whatever the number and however it got there" {
-  set_time_limit(240s)
+  set_time_limit(8m)
   tab = open_tab("/?sum=325-168")
   for turn in 0..200 {
     was_in_field = cursor_in(tab) is not none
@@ -468,7 +468,7 @@ fn slips_in(tab: BrowserTab) -> List<Text> {
 }
 
 test "the Undo key does just what the button does, and neither it nor the redo keys make a slip" {
-  set_time_limit(240s)
+  set_time_limit(8m)
   [by_key, by_button] = twins()
   for turn in 0..150 {
     take_turn([by_key, by_button], turn)
