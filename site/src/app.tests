@@ -1,4 +1,5 @@
-import test_tabs { BrowserTab, css, open_blank_tab, open_tab }
+import test_tabs { BrowserTab, css, open_tab }
+import ./page_steps { open_on }
 
 with test_tabs
 
@@ -38,10 +39,7 @@ fn bottom_of(tab: BrowserTab, selector: Str) -> F64 {
 
 test "the strip, the mat and the paper fit a 390 by 664 phone from start to finish" {
   set_time_limit(120s)
-  tab = open_blank_tab()
-  tab.add_touch_screen()
-  tab.resize(390, 664)
-  tab.visit(full_set())
+  tab = open_on(:phone, full_set())
   for _ in 0..9 { tab.click("Take 1 thousand") }
   tab.click("9 tens to take away: add a little 1")
   expect bottom_of(tab, ".paper") <= 664.0
@@ -59,10 +57,7 @@ test "the strip, the mat and the paper fit a 390 by 664 phone from start to fini
 
 test "a shorter sum fits that phone too, as does the offer of the note" {
   set_time_limit(120s)
-  tab = open_blank_tab()
-  tab.add_touch_screen()
-  tab.resize(390, 664)
-  tab.visit("/?set=999-899")
+  tab = open_on(:phone, "/?set=999-899")
   tab.click("Hint")
   for _ in 0..6 {
     tab.click("Show me")
@@ -74,8 +69,7 @@ test "a shorter sum fits that phone too, as does the offer of the note" {
 
 test "the first explanation shows on a 1366 by 650 laptop" {
   set_time_limit(120s)
-  tab = open_tab(full_set())
-  tab.resize(1366, 650)
+  tab = open_on(:laptop, full_set())
   for (before, after) in [("0", "10"), ("10", "9"), ("9", "8")] {
     tab.click("Cross out {before} hundreds")
     tab.type("New number of hundreds", after)

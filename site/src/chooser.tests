@@ -1,4 +1,5 @@
 import test_tabs { css, open_tab, role }
+import ./page_steps { follow_hints }
 
 with test_tabs
 
@@ -49,8 +50,7 @@ test "a finished sum leads to another like it, or to the next kind" {
   (button, lesson) =
     each(("Another like it", Lesson.no_trade), ("Try a harder one", Lesson.one_trade))
   tab = open_tab("/?sum=7-7")
-  tab.click("Hint")
-  for _ in 0..2 { tab.click("Show me") }
+  follow_hints(tab, 2)
   tab.click(button)
   problem =
     Problem.from_slug(tab.address().cut('=').1 else "") else panic("there's no sum in the address")

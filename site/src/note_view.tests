@@ -1,4 +1,5 @@
 import test_tabs { BrowserTab, css, open_tab }
+import ./page_steps { follow_hints, read_note }
 
 with test_tabs
 
@@ -11,19 +12,9 @@ const halfway_note: List<Text> = [
   "403 − 168: not started.",
 ]
 
-fn copied_note(tab: BrowserTab) -> List<Text> {
-  tab.click(css(".strip > button"))
-  tab.click("Copy note")
-  note = tab.copied() else panic("nothing was copied")
-  expect tab.texts(css(".note")) == [note.replace("\n", " ")]
-  tab.click("Close")
-  note.split('\n').list().map(line => "{line}")
-}
-
 fn get_halfway() -> BrowserTab {
   tab = open_tab(the_set)
-  tab.click("Hint")
-  for _ in 0..4 { tab.click("Show me") }
+  follow_hints(tab, 4)
   tab.click("Next sum")
   tab.click("2 tens to take away: add a little 1")
   tab.click("Undo")
@@ -38,7 +29,7 @@ fn get_halfway() -> BrowserTab {
 test "the note has slips that were undone or erased, after a reload" {
   tab = get_halfway()
   expect tab.texts(css(".paper h2")) == ["53 − 27"]
-  expect copied_note(tab) == halfway_note
+  expect read_note(tab) == halfway_note
 }
 
 test "a paper that's written before its blocks has no slips, and Start over can be undone" {
@@ -59,21 +50,20 @@ test "a paper that's written before its blocks has no slips, and Start over can 
     for _ in 0..times { tab.click("Take 1 {block}") }
   }
 
-  expect copied_note(tab)[3] == "403 − 168: done."
+  expect read_note(tab)[3] == "403 − 168: done."
   expect tab.texts(css(".summary")) == ["2 of 3 done"]
   tab.click("Next sum")
   expect tab.texts(css(".paper h2")) == ["53 − 27"]
   tab.click("58 − 23: done")
   tab.click("Start over")
-  expect copied_note(tab)[..2] == ["Subtraction practice: 1 of 3 done", "58 − 23: not started."]
+  expect read_note(tab)[..2] == ["Subtraction practice: 1 of 3 done", "58 − 23: not started."]
   tab.click("Undo")
-  expect copied_note(tab)[1] == "58 − 23: done. Show me: 4."
+  expect read_note(tab)[1] == "58 − 23: done. Show me: 4."
 }
 
 test "trouble with a sum outside the set is in the set's note" {
   tab = open_tab("/?sum=53-27")
-  tab.click("Hint")
-  tab.click("Show me")
+  follow_hints(tab, 1)
   tab.click("Cross out 3 ones")
   tab.type("New number of ones", "10")
   if each(true, false) { tab.press("enter") } else { tab.focus("Hide hints") }
@@ -82,7 +72,7 @@ test "trouble with a sum outside the set is in the set's note" {
   tab.focus("Hide hints")
   tab.visit(the_set)
   expect tab.texts(css(".paper h2")) == ["58 − 23"]
-  expect copied_note(tab)[2] == "53 − 27: started. Show me: 1. Slips: top number, answer digit."
+  expect read_note(tab)[2] == "53 − 27: started. Show me: 1. Slips: top number, answer digit."
 }
 
 test "the set's work outlasts 30 other sums" {
@@ -96,7 +86,7 @@ test "the set's work outlasts 30 other sums" {
   tab.visit(the_set)
   expect tab.texts(css(".paper h2")) == ["53 − 27"]
   expect tab.texts(css("#column-ones .tally b")) == ["13 ones"]
-  expect copied_note(tab) == halfway_note
+  expect read_note(tab) == halfway_note
   for (start, tens) in [(101, "0 tens"), (102, "0 tens"), (103, "10 tens")] {
     tab.visit("/?sum={start}-1")
     expect tab.texts(css("#column-tens .tally b")) == [tens]
@@ -106,8 +96,7 @@ test "the set's work outlasts 30 other sums" {
 test "a new sum doesn't drop a finished one of its set, though another set was opened since" {
   set_time_limit(120s)
   tab = open_tab("/?set=58-23_53-27")
-  tab.click("Hint")
-  for _ in 0..4 { tab.click("Show me") }
+  follow_hints(tab, 4)
   for start in 101..=129 {
     tab.visit("/?sum={start}-1")
     tab.click("Break 1 hundred")
@@ -118,7 +107,7 @@ test "a new sum doesn't drop a finished one of its set, though another set was o
   if each(true, false) { other.close() }
   tab.click("Break 1 ten")
   expect tab.texts(css(".summary")) == ["1 of 2 done"]
-  expect copied_note(tab)[1] == "58 − 23: done. Show me: 4."
+  expect read_note(tab)[1] == "58 − 23: done. Show me: 4."
   for (start, tens) in [(101, "0 tens"), (102, "10 tens")] {
     tab.visit("/?sum={start}-1")
     expect tab.texts(css("#column-tens .tally b")) == [tens]
@@ -129,31 +118,29 @@ test "taking too many is no slip, though the coach says so" {
   tab = open_tab(the_set)
   for _ in 0..5 { tab.click("Take 1 one") }
   expect tab.texts(css(".lead")) == ["Too many ones were taken."]
-  expect copied_note(tab)[1] == "58 − 23: started."
+  expect read_note(tab)[1] == "58 − 23: started."
 }
 
 test "two tabs agree on the trouble, even when the work is the same" {
   (first, second) = (open_tab(the_set), open_tab(the_set))
   for tab in [first, second] {
-    tab.click("Hint")
-    tab.click("Show me")
+    follow_hints(tab, 1)
     tab.click("Undo")
   }
 
   first.click("Cross out 5 tens")
   first.click("Undo")
   for tab in [first, second] {
-    expect copied_note(tab)[1] == "58 − 23: started. Show me: 2. Slips: top number."
+    expect read_note(tab)[1] == "58 − 23: started. Show me: 2. Slips: top number."
   }
 
   second.click("Start over")
-  expect copied_note(first)[1] == "58 − 23: not started."
+  expect read_note(first)[1] == "58 − 23: not started."
 }
 
 test "the coach offers the note when the whole set is done" {
   tab = open_tab("/?set=7-7")
-  tab.click("Hint")
-  for _ in 0..2 { tab.click("Show me") }
+  follow_hints(tab, 2)
   expect tab.texts(css(".coach button")) == ["Note for the teacher"]
   tab.click(css(".coach button"))
   expect tab.texts(css(".note")) == ["Subtraction practice: 1 of 1 done 7 − 7: done. Show me: 2."]

@@ -177,8 +177,8 @@ test "a number has a partner just if the blocks on its two sides could have left
       left = (left + stride.0).clamp(0, mats.size - 1)
       right = (right + stride.1).clamp(0, mats.size - 1)
       held = held_between(mats[left], mats[right], place)
-      for slip in [-10, -1, 0, 1, 10] {
-        tried: List<Number> = numbers + [(held + slip).abs()]
+      for error in [-10, -1, 0, 1, 10] {
+        tried: List<Number> = numbers + [(held + error).abs()]
         unpaired = strays(work.after(rewriting(place, tried))).count(mark => mark is :rewrite(_, _))
         expect tried.size - unpaired == count_possible(mats, place, tried)
       }

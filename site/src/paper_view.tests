@@ -1,5 +1,5 @@
-import test_tabs { BrowserTab, css, open_blank_tab, open_tab }
-import ./slips { Slip }
+import test_tabs { BrowserTab, css, open_tab }
+import ./page_steps { only_note_line, open_on, saved_trouble }
 
 with test_tabs
 
@@ -142,14 +142,6 @@ fn with_finished_mat(start: Int, away: Int, broken: [Str]) -> BrowserTab {
   tab
 }
 
-// What the note says about a set's only sum.
-fn note_line(tab: BrowserTab) -> Text {
-  tab.click(css(".strip > button"))
-  note = tab.texts(css(".note"))[0]
-  tab.click("Close")
-  note.replace("Subtraction practice: 0 of 1 done ", "")
-}
-
 test "a right top number is entered, and the Undo key takes back just that" {
   tab = open_tab("/?sum=53-27")
   tab.click("Break 1 ten")
@@ -213,7 +205,7 @@ test "the Undo key takes back the newest step, and not what was typed in another
   expect tab.value("New number of tens") == "" and tab.texts(css(".crossed")) == ["5"]
   tab.press("ctrl+z")
   expect tab.count(css(".crossed")) == 0 and tab.value("Answer: ones") == "6"
-  expect note_line(tab) == "53 − 27: started."
+  expect only_note_line(tab) == "53 − 27: started."
   tab.press("ctrl+z")
   expect tab.count(css("#pile-tens .block")) == 5 and tab.value("Answer: ones") == "6"
   tab.press("ctrl+z")
@@ -249,14 +241,14 @@ test "the Undo key goes on from the answer to the blocks, and the redo keys do n
     }
   }
 
-  expect note_line(tab) == "53 − 27: started."
+  expect only_note_line(tab) == "53 − 27: started."
 }
 
 test "a wrong number that the Undo key brings back was never entered, and is no slip" {
   tab = open_tab("/?set=53-27")
   tab.click("Answer: ones")
   for key in ["7", "backspace", "ctrl+z"] { tab.press(key) }
-  expect tab.value("Answer: ones") == "7" and note_line(tab) == "53 − 27: started."
+  expect tab.value("Answer: ones") == "7" and only_note_line(tab) == "53 − 27: started."
 }
 
 test "the cursor goes on to another box only if the mat is finished, and skips front zeros" {
@@ -283,12 +275,12 @@ test "a wrong number keeps the cursor, and is no slip until it's entered" {
   tab.press("backspace")
   type_on(tab, "4")
   expect cursor_in(tab) is none and new_numbers(tab) == ["4"]
-  expect note_line(tab) == "53 − 27: started."
+  expect only_note_line(tab) == "53 − 27: started."
   tab.click("Answer: ones")
   type_on(tab, "7")
   expect cursor_in(tab) == "Answer: ones"
   tab.press("enter")
-  expect note_line(tab) == "53 − 27: started. Slips: answer digit."
+  expect only_note_line(tab) == "53 − 27: started. Slips: answer digit."
 }
 
 test "a right number isn't cut short when its first digit is right too" {
@@ -297,7 +289,7 @@ test "a right number isn't cut short when its first digit is right too" {
   tens = each("11", "12")
   type_on(tab, "{tens}215")
   expect new_numbers(tab) == ["2", tens, "15"]
-  expect note_line(tab) == "325 − 168: started."
+  expect only_note_line(tab) == "325 − 168: started."
 }
 
 test "deleting down to a right number, tapping it and typing a letter don't move on" {
@@ -359,7 +351,7 @@ test "more presses of Enter don't cross out a right number that was reached by d
   }
 
   expect tab.texts(css("#written-tens .tag")) == ["A"]
-  expect note_line(tab) == "53 − 27: started."
+  expect only_note_line(tab) == "53 − 27: started."
 }
 
 test "Enter crosses out a number that has waited for it only after Tab has gone to that number" {
@@ -374,10 +366,7 @@ test "Enter crosses out a number that has waited for it only after Tab has gone 
 }
 
 test "on a phone, the last number leaves no field with the cursor, and the page doesn't scroll" {
-  tab = open_blank_tab()
-  tab.add_touch_screen()
-  tab.resize(390, 664)
-  tab.visit("/?set=53-27")
+  tab = open_on(:phone, "/?set=53-27")
   for number in ["5 tens", "3 ones"] { tab.tap("Cross out {number}") }
   type_on(tab, "134")
   expect new_numbers(tab) == ["4", "13"] and cursor_in(tab) is none
@@ -462,18 +451,13 @@ test "once a number is entered, Enter does nothing, whatever the number and howe
   }
 }
 
-fn slips_in(tab: BrowserTab) -> List<Text> {
-  saved = tab.stored(:local, "place-blocks") else ""
-  Slip.all.map(slip => "{slip.name}").filter(name => saved.contains(name))
-}
-
 test "the Undo key does just what the button does, and neither it nor the redo keys make a slip" {
   set_time_limit(8m)
   [by_key, by_button] = twins()
   for turn in 0..150 {
     take_turn([by_key, by_button], turn)
     while Random.below(4) == 0 and by_button.is_enabled("Undo") {
-      slips = slips_in(by_key)
+      trouble = saved_trouble(by_key, "325-168")
       for key in ["ctrl+z", "ctrl+y", "ctrl+shift+z"] { by_key.press(key) }
 
       // This leaves the focus where it is, as a touch screen may.
@@ -483,7 +467,7 @@ test "the Undo key does just what the button does, and neither it nor the redo k
         for tab in [by_key, by_button] { tab.press("enter") }
       }
 
-      expect slips_in(by_key) == slips
+      expect saved_trouble(by_key, "325-168") == trouble
     }
   }
 }

@@ -7,7 +7,7 @@ fn reasons(work: Work, acts: [Act]) -> List<Reason> {
   strays(work.after(acts)).map(stray => stray.reason)
 }
 
-test "a wrong number after a trade is traced to its likely slip" {
+test "a wrong number after a trade is traced to its likely cause" {
   traded = moved(52, 27, [:split(:tens)])
   expect reasons(traded, rewriting(:ones, [10])) == [Reason.forgot_old_blocks(2)]
   expect reasons(traded, rewriting(:ones, [3])) == [Reason.added_one(:tens)]
@@ -31,7 +31,7 @@ test "a number that waits for a join doesn't send the child to break a bigger bl
     == [Reason.early, :early]
 }
 
-test "a slip isn't blamed on the right number under it" {
+test "a wrong number isn't blamed on the right number under it" {
   wrong: Number = each(8, 0)
   expect reasons(moved(403, 168, []), rewriting(:tens, [10, wrong]))
     == [Reason.early, :early, :early, :no_trade]

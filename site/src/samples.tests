@@ -50,17 +50,18 @@ pub type Whim =
   | remove(Place)
   | put_back(Place)
   | cross_out(Place)
-  | rewrite(Place, Slip)
-  | answer(Place, Slip)
+  | rewrite(Place, Miscount)
+  | answer(Place, Miscount)
   | pay_back(Place)
   | uncross(Place)
 
-pub table Slip | error: Int {
-  exact        | 0
-  one_less     | -1
-  one_more     | 1
-  nine_more    | 9
-  ten_more     | 10
+// How far a written number is from the count on the mat.
+pub table Miscount | error: Int {
+  exact            | 0
+  one_less         | -1
+  one_more         | 1
+  nine_more        | 9
+  ten_more         | 10
 }
 
 pub fn wander(problem: Problem, whims: [Whim]) -> Work {
@@ -76,15 +77,15 @@ fn acts_of(work: Work, whim: Whim) -> List<Act> {
     :remove(place) => [:hand(:remove(place, 1))]
     :put_back(place) => [:hand(:put_back(place, 1))]
     :cross_out(place) => [:pencil(:cross_out(place))]
-    :rewrite(place, slip) => {
+    :rewrite(place, miscount) => {
       level = work.paper.column(place).rewrites.size
       [
         :pencil(:cross_out(place)),
-        :pencil(:rewrite(place, level, (work.mat.held(place) + slip.error).abs())),
+        :pencil(:rewrite(place, level, (work.mat.held(place) + miscount.error).abs())),
       ]
     }
-    :answer(place, slip) => [
-      :pencil(:answer(place, (work.mat.remaining.at(place) + slip.error).abs())),
+    :answer(place, miscount) => [
+      :pencil(:answer(place, (work.mat.remaining.at(place) + miscount.error).abs())),
     ]
     :pay_back(place) => [:pencil(:pay_back(place))]
     :uncross(place) => [:pencil(:erase(:crossing(place, 0)))]

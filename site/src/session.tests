@@ -1,5 +1,5 @@
-import json
-import test_tabs { BrowserTab, css, open_tab }
+import test_tabs { css, open_tab }
+import ./page_steps { follow_hints, saved_trouble }
 
 with test_tabs
 
@@ -128,15 +128,9 @@ test "the page works when its storage is damaged or full" {
 
 test "a finished example is ticked in the list of sums" {
   tab = open_tab("/?sum=568-243")
-  tab.click("Hint")
-  for _ in 0..6 { tab.click("Show me") }
+  follow_hints(tab, 6)
   tab.click("New sum")
   expect tab.texts(css(".lesson.done b")) == ["568 − 243"]
-}
-
-fn saved_trouble(tab: BrowserTab) -> Trouble {
-  shelf = json.decode<Shelf>(tab.stored(:local, "place-blocks") else panic("nothing was saved"))
-  shelf.attempt_at(Problem { start: 53, away: 27 }).trouble
 }
 
 test "a typed number is judged only once it's entered or left" {
@@ -144,14 +138,14 @@ test "a typed number is judged only once it's entered or left" {
   tab.click("Cross out 3 ones")
   for keystrokes in ["1", "13"] { tab.type("New number of ones", keystrokes) }
   for keystrokes in ["7", "", "4"] { tab.type("Answer: ones", keystrokes) }
-  expect saved_trouble(tab) == Trouble {}
+  expect saved_trouble(tab, "53-27") == Trouble {}
   match each("enter", "field", "mat") {
     "enter" => tab.press("enter")
     "field" => tab.focus("Answer: tens")
     else => tab.click("Break 1 ten")
   }
 
-  expect saved_trouble(tab) == Trouble { slips: [:answer_digit] }
+  expect saved_trouble(tab, "53-27") == Trouble { slips: [:answer_digit] }
 }
 
 test "a number that's undone before it's entered is no slip" {
@@ -159,7 +153,7 @@ test "a number that's undone before it's entered is no slip" {
   tab.type("Answer: ones", "4")
   tab.press("ctrl+z")
   tab.focus("Answer: tens")
-  expect saved_trouble(tab) == Trouble {}
+  expect saved_trouble(tab, "53-27") == Trouble {}
 }
 
 test "a number that's left by going Back counts against its own sum" {
@@ -170,23 +164,23 @@ test "a number that's left by going Back counts against its own sum" {
   tab.click("Set it out")
   tab.type("Answer: ones", "4")
   tab.back()
-  expect saved_trouble(tab) == Trouble { slips: [:upside_down] }
+  expect saved_trouble(tab, "53-27") == Trouble { slips: [:upside_down] }
   expect tab.is_disabled("Start over")
 }
 
 test "Start over clears the trouble, and undoing it keeps what came since too" {
   tab = open_tab("/?sum=53-27")
-  tab.click("Hint")
-  tab.click("Show me")
+  follow_hints(tab, 1)
   tab.click("2 tens to take away: add a little 1")
   for _ in 0..2 { tab.click("Undo") }
-  expect saved_trouble(tab) == Trouble { show_me_steps: 1, slips: [:pay_back] }
+  expect saved_trouble(tab, "53-27") == Trouble { show_me_steps: 1, slips: [:pay_back] }
   tab.click("Start over")
-  expect saved_trouble(tab) == Trouble {}
+  expect saved_trouble(tab, "53-27") == Trouble {}
   tab.click("Show me")
   tab.type("Answer: ones", "4")
   for _ in 0..3 { tab.click("Undo") }
-  expect saved_trouble(tab) == Trouble { show_me_steps: 2, slips: [:upside_down, :pay_back] }
+  expect saved_trouble(tab, "53-27")
+    == Trouble { show_me_steps: 2, slips: [:upside_down, :pay_back] }
 }
 
 test "work that was saved before there were slips opens with none" {
@@ -199,5 +193,5 @@ test "work that was saved before there were slips opens with none" {
   tab.focus("Answer: ones")
   tab.click("Take 1 one")
   expect tab.texts(css("#column-ones .tally b")) == ["12 ones"]
-  expect saved_trouble(tab) == Trouble {}
+  expect saved_trouble(tab, "53-27") == Trouble {}
 }

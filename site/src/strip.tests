@@ -1,11 +1,7 @@
-import test_tabs { BrowserTab, css, open_blank_tab, open_tab }
+import test_tabs { BrowserTab, css, open_tab }
+import ./page_steps { Screen, follow_hints, open_on }
 
 with test_tabs
-
-fn finish(tab: BrowserTab, steps: Int) {
-  tab.click("Hint")
-  for _ in 0..steps { tab.click("Show me") }
-}
 
 fn open_sum(tab: BrowserTab) -> Text { tab.texts(css(".paper h2"))[0] }
 
@@ -16,7 +12,7 @@ test "Next sum skips those that are done, and goes round to the start" {
   tab.click("Take 1 one")
   for label in ["9 − 3: not started", "9 − 2: not started"] {
     tab.click(label)
-    finish(tab, 2)
+    follow_hints(tab, 2)
   }
 
   expect tab.texts(css(".pick small")) == ["started", "done", "done", "not started"]
@@ -24,7 +20,7 @@ test "Next sum skips those that are done, and goes round to the start" {
   for next in ["9 − 4", "9 − 1"] {
     tab.click("Next sum")
     expect open_sum(tab) == next and tab.texts(css("[aria-current] b")) == [next]
-    finish(tab, if next == "9 − 1" { 1 } else { 2 })
+    follow_hints(tab, if next == "9 − 1" { 1 } else { 2 })
   }
 
   expect tab.texts(css(".summary")) == ["4 of 4 done"] and not tab.is_visible("Next sum")
@@ -32,12 +28,12 @@ test "Next sum skips those that are done, and goes round to the start" {
 
 test "the link opens the first sum that isn't done, but a reload stays where it was" {
   tab = open_tab("/?set=9-1_9-2")
-  finish(tab, 2)
+  follow_hints(tab, 2)
   tab.reload()
   expect open_sum(tab) == "9 − 1"
   tab.visit("/?set=9-1_9-2")
   expect open_sum(tab) == "9 − 2"
-  finish(tab, 2)
+  follow_hints(tab, 2)
   tab.reload()
   expect open_sum(tab) == "9 − 2"
   tab.visit(each("/?set=9-1_9-2", "/?set=9-1_9-2&sum=9-3"))
@@ -63,7 +59,7 @@ test "a damaged set's link gives a warning and no strip" {
 
 test "the strip follows another tab's work, without moving this tab to another sum" {
   (first, second) = (open_tab("/?set=9-1_9-2_9-3"), open_tab("/?sum=9-1"))
-  finish(second, 2)
+  follow_hints(second, 2)
   second.visit("/?sum=9-3")
   second.click("Take 1 one")
   expect first.texts(css(".pick small")) == ["done", "not started", "started"]
@@ -76,18 +72,15 @@ fn signs(tab: BrowserTab) -> Text {
 }
 
 test "a long strip shows on which side more sums are hidden" {
-  (width, height) = each((1366, 650), (390, 664))
-  tab = open_blank_tab()
-  if width == 390 { tab.add_touch_screen() }
-  tab.resize(width, height)
-  tab.visit("/?set={List.filled_by(12, index => "{3001 + index}-1457").join("_")}")
+  screen = each(Screen.all)
+  tab = open_on(screen, "/?set={List.filled_by(12, index => "{3001 + index}-1457").join("_")}")
   expect signs(tab) == "right"
   tab.scroll_by(css(".strip ol"), 200.0, 0.0)
   expect signs(tab) == "left right"
   tab.click("3,012 − 1,457: not started")
   expect signs(tab) == "left"
   for box in tab.bounding_boxes(css(".strip, .mat, .paper")) {
-    expect box.y >= 0.0 and box.y + box.height <= F64(height)
+    expect box.y >= 0.0 and box.y + box.height <= F64(screen.height)
   }
 
   expect not tab.overflows_horizontally(css("html"))
