@@ -1,7 +1,8 @@
 // What the page tests do to a tab and ask of it, where more than one file needs the same.
 import json
-import test_tabs { BrowserTab, css, open_blank_tab }
+import test_tabs { BrowserTab, css, open_blank_tab, open_tab }
 import ./attempt { Trouble }
+import ./places { Place }
 import ./problem { Problem }
 import ./shelf { Shelf }
 
@@ -47,4 +48,34 @@ pub fn only_note_line(tab: BrowserTab) -> Text {
 pub fn saved_trouble(tab: BrowserTab, sum: Str) -> Trouble {
   shelf = json.decode<Shelf>(tab.stored(:local, "place-blocks") else panic("nothing was saved"))
   shelf.attempt_at(Problem.from_slug(sum) else panic("that isn't a sum")).trouble
+}
+
+// Types a key at a time, wherever the cursor is.
+pub fn type_on(tab: BrowserTab, digits: Str) {
+  for digit in digits.chars { tab.press("{digit}") }
+}
+
+// The name of the field that has the cursor.
+pub fn cursor_in(tab: BrowserTab) -> Text? {
+  if tab.count(css("input:focus")) == 0 { none } else { tab.name_of(css("input:focus")) }
+}
+
+pub fn answer_digits(tab: BrowserTab) -> List<Text> {
+  ["hundreds", "tens", "ones"].map(place => tab.value("Answer: {place}"))
+}
+
+// The new top numbers that have been entered, and are no longer in a field.
+pub fn new_numbers(tab: BrowserTab) -> List<Text> { tab.texts(css(".tops button.penciled")) }
+
+pub fn take_away(tab: BrowserTab, away: Int) {
+  for place in Place.all {
+    for _ in 0..away / place.worth % 10 { tab.click("Take 1 {place.one}") }
+  }
+}
+
+pub fn with_finished_mat(start: Int, away: Int, broken: [Str]) -> BrowserTab {
+  tab = open_tab("/?sum={start}-{away}")
+  for block in broken { tab.click("Break 1 {block}") }
+  take_away(tab, away)
+  tab
 }

@@ -111,12 +111,6 @@ test "work that couldn't be saved isn't replaced by an older copy" {
   expect first.texts(css(".balance")) == ["32 on the mat + 20 taken away = 52"]
 }
 
-test "the Undo key saves nothing if there's nothing to undo" {
-  tab = open_tab("/?sum=403-168")
-  tab.press("ctrl+z")
-  expect tab.stored(:local, "place-blocks") is none
-}
-
 test "the page works when its storage is damaged or full" {
   tab = open_tab("/?sum=52-27")
   tab.store(:local, "place-blocks", "[oops")
@@ -131,56 +125,6 @@ test "a finished example is ticked in the list of sums" {
   follow_hints(tab, 6)
   tab.click("New sum")
   expect tab.texts(css(".lesson.done b")) == ["568 − 243"]
-}
-
-test "a typed number is judged only once it's entered or left" {
-  tab = open_tab("/?sum=53-27")
-  tab.click("Cross out 3 ones")
-  for keystrokes in ["1", "13"] { tab.type("New number of ones", keystrokes) }
-  for keystrokes in ["7", "", "4"] { tab.type("Answer: ones", keystrokes) }
-  expect saved_trouble(tab, "53-27") == Trouble {}
-  match each("enter", "field", "mat") {
-    "enter" => tab.press("enter")
-    "field" => tab.focus("Answer: tens")
-    else => tab.click("Break 1 ten")
-  }
-
-  expect saved_trouble(tab, "53-27") == Trouble { slips: [:answer_digit] }
-}
-
-test "a number that's undone before it's entered is no slip" {
-  tab = open_tab("/?sum=53-27")
-  tab.type("Answer: ones", "4")
-  tab.press("ctrl+z")
-  tab.focus("Answer: tens")
-  expect saved_trouble(tab, "53-27") == Trouble {}
-}
-
-test "a number that's left by going Back counts against its own sum" {
-  tab = open_tab("/?sum=58-23")
-  tab.click("New sum")
-  tab.type("Start with", "53")
-  tab.type("Take away", "27")
-  tab.click("Set it out")
-  tab.type("Answer: ones", "4")
-  tab.back()
-  expect saved_trouble(tab, "53-27") == Trouble { slips: [:upside_down] }
-  expect tab.is_disabled("Start over")
-}
-
-test "Start over clears the trouble, and undoing it keeps what came since too" {
-  tab = open_tab("/?sum=53-27")
-  follow_hints(tab, 1)
-  tab.click("2 tens to take away: add a little 1")
-  for _ in 0..2 { tab.click("Undo") }
-  expect saved_trouble(tab, "53-27") == Trouble { show_me_steps: 1, slips: [:pay_back] }
-  tab.click("Start over")
-  expect saved_trouble(tab, "53-27") == Trouble {}
-  tab.click("Show me")
-  tab.type("Answer: ones", "4")
-  for _ in 0..3 { tab.click("Undo") }
-  expect saved_trouble(tab, "53-27")
-    == Trouble { show_me_steps: 2, slips: [:upside_down, :pay_back] }
 }
 
 test "work that was saved before there were slips opens with none" {
