@@ -52,3 +52,18 @@ test "a finger rests on a block to lift it" {
   tab.tap(css("#pile-ones"))
   expect tab.texts(css(".tally b")) == ["0 thousands", "3 hundreds", "10 tens", "2 ones"]
 }
+
+test "the Undo key does nothing while a block is held" {
+  tab = open_tab("/?sum=403-168")
+  tab.click("Take 1 one")
+  tab.point_at(css("#pile-hundreds"), 30, 30)
+  tab.pointer_down()
+  tab.point_at(css("#pile-tens"), 30, 30)
+  tab.press("ctrl+z")
+  expect tab.texts(css(".tally b")) == ["0 thousands", "4 hundreds", "0 tens", "2 ones"]
+  expect tab.texts(css(".carried")) == ["Break into 10 tens"]
+  tab.pointer_up()
+  expect tab.texts(css(".tally b")) == ["0 thousands", "3 hundreds", "10 tens", "2 ones"]
+  tab.press("ctrl+z")
+  expect tab.texts(css(".tally b")) == ["0 thousands", "4 hundreds", "0 tens", "2 ones"]
+}

@@ -111,3 +111,15 @@ test "a mark made before its move is kept, and the hint is to make that move" {
   expect tab.count(css(".strays li")) == 0
   expect tab.texts(css(".partners .written")) == ["Thousands: crossed out 3, wrote 2"]
 }
+
+test "the words about a move outlast a tap in a field, but not a digit or Undo" {
+  tab = open_tab("/?sum=53-27")
+  tab.click("Break 1 ten")
+  tab.click("Answer: ones")
+  expect tab.texts(css(".say q"))
+    == ["1 ten is the same as 10 ones. We only swapped, so the mat is still worth 53."]
+  for key in ["7", "ctrl+z"] {
+    tab.press(key)
+    expect tab.texts(css(".say q")) == ["Does the paper tell the same story as the blocks?"]
+  }
+}

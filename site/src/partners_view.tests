@@ -1,4 +1,5 @@
 import test_tabs { css, open_tab }
+import ./page_steps { only_note_line, type_on }
 
 with test_tabs
 
@@ -37,4 +38,18 @@ test "the marks of another method are explained, and can be erased" {
   tab.click("Erase Ones: wrote 10")
   expect tab.value("New number of ones") == ""
   expect tab.texts(css(".strays b")) == ["Tens: put a little 1 by the 2"]
+}
+
+test "a late crossing-out for a detour has a card until its number is written, and is no slip" {
+  tab = open_tab("/?set=58-23")
+  for control in ["Break 1 ten", "Join 10 ones", "Cross out 5 tens"] { tab.click(control) }
+  expect tab.texts(css(".strays b")) == ["Tens: crossed out 5"]
+  expect tab.texts(css(".strays button")) == ["Erase"]
+  type_on(tab, "4")
+  expect tab.count(css(".strays li")) == 0
+  tab.click("Cross out 4 tens")
+  type_on(tab, "5")
+  expect tab.texts(css("#written-tens .tops .figure")) == ["5", "4", "5"]
+  expect tab.texts(css("#written-tens .tag")) == ["A", "B"]
+  expect only_note_line(tab) == "58 − 23: started."
 }

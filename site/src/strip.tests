@@ -95,3 +95,13 @@ test "a short strip has a sign only while the window is too narrow for it" {
     expect signs(tab) == sides
   }
 }
+
+test "a look at another sum keeps the work, but turns the hints off and empties Undo" {
+  tab = open_tab("/?set=58-23_53-27")
+  tab.click("Take 1 one")
+  tab.click("Hint")
+  expect tab.is_visible("Show me") and tab.is_enabled("Undo")
+  for label in ["53 − 27: not started", "58 − 23: started"] { tab.click(label) }
+  expect tab.texts(css("#taken-ones")) == ["1 of 3 taken"]
+  expect tab.texts(css(".coach button")) == ["Hint"] and tab.is_disabled("Undo")
+}

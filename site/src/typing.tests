@@ -106,3 +106,51 @@ test "looking at another window changes nothing, whenever it happens" {
     expect state_of(distracted) == state_of(steady)
   }
 }
+
+test "Enter has a number judged, but its Undo step goes on" {
+  tab = open_tab("/?set=53-27")
+  tab.click("Answer: ones")
+  for key in ["7", "enter", "1"] { tab.press(key) }
+  expect tab.value("Answer: ones") == "71"
+  tab.press("ctrl+z")
+  expect tab.value("Answer: ones") == ""
+  expect only_note_line(tab) == "53 − 27: started. Slips: answer digit."
+}
+
+test "leaving its field has a number judged, and ends its Undo step too" {
+  tab = open_tab("/?set=53-27")
+  tab.click("Answer: ones")
+  type_on(tab, "7")
+  for box in ["Answer: tens", "Answer: ones"] { tab.click(box) }
+  for key in ["ctrl+a", "8"] { tab.press(key) }
+  for left in ["7", ""] {
+    tab.press("ctrl+z")
+    expect tab.value("Answer: ones") == left
+  }
+
+  expect only_note_line(tab) == "53 − 27: started. Slips: answer digit."
+}
+
+test "emptying a field is an Undo step of its own, but has nothing judged" {
+  tab = open_tab("/?set=53-27")
+  tab.click("Answer: ones")
+  for key in ["7", "backspace", "8"] { tab.press(key) }
+  for left in ["", "7", ""] {
+    tab.press("ctrl+z")
+    expect tab.value("Answer: ones") == left
+  }
+
+  expect only_note_line(tab) == "53 − 27: not started."
+}
+
+test "a number that was being typed at a reload isn't judged until it's typed again" {
+  tab = open_tab("/?set=53-27")
+  tab.type("Answer: ones", "4")
+  tab.reload()
+  tab.click("Answer: ones")
+  tab.press("enter")
+  expect tab.value("Answer: ones") == "4" and only_note_line(tab) == "53 − 27: started."
+  tab.click("Answer: ones")
+  for key in ["end", "backspace", "4", "enter"] { tab.press(key) }
+  expect only_note_line(tab) == "53 − 27: started. Slips: upside down."
+}
