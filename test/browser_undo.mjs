@@ -1,7 +1,7 @@
 #!/usr/bin/env node
 // The browser has an undo and redo of its own, with one list of edits for all the page's fields.
 import assert from "node:assert/strict"
-import { inChromium, labeled } from "./support/chromium.mjs"
+import { button, inChromium, labeled } from "./support/chromium.mjs"
 
 // Picks Undo or Redo from the Edit menu, which presses no key that the page knows.
 async function pick(tab, command) {
@@ -34,20 +34,18 @@ async function withAnswer(open) {
   return tab
 }
 
-const newSum = ".toolbar button:nth-child(3)"
-
 for (const [where, clicks, keys = []] of [
   ["at rest", []],
   ["in an answer box", [labeled("Answer: ones")]],
   ["in a half-typed number", [labeled("Cross out 3 ones")], ["1"]],
   ["on a button", [labeled("Break 1 ten")]],
   ["on nothing", ["h1"]],
-  ["in a dialog", [".strip > button"]],
-  ["in a dialog's text box", [newSum, "dialog input"]],
+  ["in a dialog", [button("Note for the teacher")]],
+  ["in a dialog's text box", [button("New sum"), "dialog input"]],
 ]) {
   inChromium(`the Edit menu changes nothing with the focus ${where}`, async open => {
     const tab = await withAnswer(open)
-    for (const selector of clicks) await tab.click(selector)
+    for (const target of clicks) await tab.click(target)
     await tab.press(...keys)
     const before = await stateOf(tab)
     for (const command of [...Array(5).fill("undo"), ...Array(5).fill("redo")]) {
@@ -60,7 +58,7 @@ for (const [where, clicks, keys = []] of [
 inChromium("a dialog's text box keeps its own undo, which stops short of the paper", async open => {
   const tab = await withAnswer(open)
   const typed = () => tab.run(() => document.querySelector("dialog input").value)
-  for (const selector of [newSum, "dialog input"]) await tab.click(selector)
+  for (const target of [button("New sum"), "dialog input"]) await tab.click(target)
   const before = await stateOf(tab)
   await tab.press("4", "2")
   await pressUndoKey(tab)

@@ -1,7 +1,7 @@
 #!/usr/bin/env node
 // The parent looks at another page, and comes back.
 import assert from "node:assert/strict"
-import { inChromium, labeled } from "./support/chromium.mjs"
+import { button, inChromium, labeled } from "./support/chromium.mjs"
 
 // Opens another page, takes some steps there, and goes Back to the page that the browser has cached.
 async function detour(tab, address, steps = () => {}) {
@@ -23,7 +23,8 @@ inChromium("a cached page catches up with the work that was done since", async o
 
 inChromium("after Back to a cached set, a new sum doesn't drop a finished one", async open => {
   const tab = await open("/?set=58-23_53-27")
-  for (let press = 0; press < 5; press++) await tab.click(".coach .primary")
+  await tab.click(button("Hint"))
+  for (let press = 0; press < 4; press++) await tab.click(button("Show me"))
   for (let start = 101; start <= 129; start++) {
     await tab.visit(`/?sum=${start}-1`)
     await tab.click(labeled("Break 1 hundred"))
@@ -64,7 +65,7 @@ for (const [sum, block, crossed, place, second] of [
     assert.deepEqual(await tab.texts(`#written-${place} button.penciled`), [`1${second}`])
     assert.deepEqual(await tab.texts(`#written-${place} .tag`), ["A"])
     assert.deepEqual(await tab.note(), [`${sum.replace("-", " − ")}: started.`])
-    await tab.click(".toolbar button")
+    await tab.click(button("Undo"))
     assert.deepEqual(await tab.texts(`#written-${place} .tag`), ["A"])
     assert.equal(await tab.run(id => document.getElementById(id).value, `rewrite-${place}`), "")
   })

@@ -1,7 +1,7 @@
 #!/usr/bin/env node
 // With forced colors on, as in a Windows contrast theme.
 import assert from "node:assert/strict"
-import { inChromium, labeled } from "./support/chromium.mjs"
+import { button, inChromium, labeled } from "./support/chromium.mjs"
 
 // Runs in the page. For the words and strokes in these elements, it gives the contrast, from 1 to
 // 21, with what's behind them, and that backdrop's color.
@@ -97,10 +97,11 @@ for (const theme of ["light", "dark"]) {
     for (const label of ["Break 1 hundred", "Take 1 ten", "Cross out 0 tens"]) await tab.click(labeled(label))
     await tab.press("1", "0")
     for (const label of ["Cross out 10 tens", "Cross out 4 hundreds"]) await tab.click(labeled(label))
-    for (const control of ["#written-tens .bottom button", ".coach .primary"]) await tab.click(control)
+    await tab.click(labeled("6 tens to take away: add a little 1"))
+    await tab.click(button("Hint"))
     await sweep("main")
-    for (const opener of [".strip > button", ".toolbar button:nth-child(3)", ".toolbar button:nth-child(4)"]) {
-      await tab.click(opener)
+    for (const opener of ["Note for the teacher", "New sum", "How it works"]) {
+      await tab.click(button(opener))
       await sweep("dialog")
       await tab.click(labeled("Close"))
     }

@@ -76,7 +76,9 @@ async function launch() {
   return { send, close }
 }
 
+// The target of a click is a selector, such as `labeled` makes, or a button with just these words.
 export const labeled = label => `[aria-label="${label}"]`
+export const button = words => ({ words })
 
 class Tab {
   constructor(send, origin) { Object.assign(this, { send, origin }) }
@@ -118,21 +120,25 @@ class Tab {
     return this.run(all => [...document.querySelectorAll(all)].map(it => it.textContent), selector)
   }
 
-  middleOf(selector, nth = 0) {
-    return this.run((selector, nth) => {
-      const element = document.querySelectorAll(selector)[nth]
+  middleOf(target, nth = 0) {
+    return this.run((target, nth) => {
+      const matches = target.words
+        ? [...document.querySelectorAll("button")].filter(it => it.textContent === target.words)
+        : document.querySelectorAll(target)
+      const element = matches[nth]
+      if (!element) throw new Error(`nothing matches ${JSON.stringify(target)}`)
       element.scrollIntoView({ block: "nearest" })
       const { x, y, width, height } = element.getBoundingClientRect()
       return { x: x + width / 2, y: y + height / 2 }
-    }, selector, nth)
+    }, target, nth)
   }
 
   mouse(type, point) {
     return this.send("Input.dispatchMouseEvent", { type, ...point, button: "left", clickCount: 1 })
   }
 
-  async click(selector) {
-    const point = await this.middleOf(selector)
+  async click(target) {
+    const point = await this.middleOf(target)
     for (const type of ["mousePressed", "mouseReleased"]) await this.mouse(type, point)
     await this.drawn()
   }
@@ -152,7 +158,7 @@ class Tab {
 
   // The note's lines about the sums.
   async note() {
-    await this.click(".strip > button")
+    await this.click(button("Note for the teacher"))
     const [note] = await this.texts(".note")
     await this.click(labeled("Close"))
     return note.split("\n").slice(1)
