@@ -1,4 +1,5 @@
-// The sum that's on the page.
+// What the parent can do to the open sum. session/address.stet says which sum that is, and
+// session/saving.stet holds its `work` and `trouble`.
 import browser
 import router
 import storage
@@ -14,24 +15,8 @@ import ./shelf { Shelf }
 import ./slips
 import ./work { Act, Work }
 
-// The address says which sum or set it is, so that a teacher can link to one.
-live linked = Problem.from_slug(router.query("sum") else "")
-pub live set = PracticeSet.from_slug(router.query("set") else "")
-
-live problem = if @set is some(set) {
-  open_sum(set)
-} else {
-  @linked else Lesson.one_trade.example()
-}
-
-pub live is_link_damaged = (router.query("sum") is not none and @linked is none)
-  or (router.query("set") is not none and @set is none)
-
-live saved = storage.slot("place-blocks", Shelf(), on.outside_change: follow_other_tab())
-
-pub var work = @saved.value.attempt_at(@problem).work
-var trouble = @saved.value.attempt_at(@problem).trouble
-pub live current = Attempt { work: @work, trouble: @trouble }
+part session/address
+part session/saving
 
 // What Undo brings back: the work as it was, and any trouble that Start over then cleared.
 pub data UndoStep { work: Work, cleared: Trouble = Trouble {} }
@@ -49,51 +34,6 @@ pub var wants_hints = false
 pub live hinted: Act? = if @wants_hints { hint.next_act(@work) } else { none }
 pub live is_done = hint.is_done(@work)
 
-// One for each sum of the set. The open one is taken from the page, in case it couldn't be saved.
-pub live attempts: List<Attempt> = (@set?.sums else []).map(sum => if sum == @work.problem {
-  @current
-} else {
-  @saved.value.attempt_at(sum)
-})
-
-pub fn next_sum() -> Problem? {
-  open = try @attempts.find_where(attempt => attempt.work.problem == @work.problem)
-  @attempts[try progress.next_unfinished(@attempts, open + 1)].work.problem
-}
-
-fn open_sum(set: PracticeSet) -> Problem {
-  if @linked is some(sum) and set.sums.has(sum) { return sum }
-  kept = set.sums.map(sum => @saved.value.attempt_at(sum))
-  set.sums[progress.next_unfinished(kept, 0) else 0]
-}
-
-// Otherwise the page would move on as soon as the sum was done.
-task put_sum_in_address {
-  restart on @set, @linked
-
-  if @set is some(set) and @linked != @problem { router.replace(address_in(set, @problem)) }
-}
-
-task protect_set {
-  restart on @set
-
-  opened = copy @set else return
-  @saved.change(it => it.open_set(opened))
-}
-
-task follow_address {
-  restart on @problem
-
-  enter_number()
-  take_up(@saved.value.attempt_at(@problem))
-  @wants_hints = false
-}
-
-// Each change saves the whole of the work, so it has to start from what another tab has done.
-fn follow_other_tab() {
-  if @saved.value.find(@work.problem) is some(kept) and kept != @current { take_up(kept) }
-}
-
 fn take_up(take kept: Attempt) {
   replace_work(kept.work)
   @trouble = kept.trouble
@@ -109,20 +49,6 @@ fn replace_work(take next: Work) {
 
   @work = next
 }
-
-pub fn go_to(next: Problem) { router.push("?sum={next.slug()}") }
-
-pub fn pick(sum: Problem) {
-  if @set is some(set) and sum != @problem { router.push(address_in(set, sum)) }
-}
-
-fn address_in(set: PracticeSet, sum: Problem) -> Href { "?set={set.slug()}&sum={sum.slug()}" }
-
-pub fn link() -> Text { "{page_address()}?sum={@problem.slug()}" }
-
-pub fn set_link(set: PracticeSet) -> Text { "{page_address()}?set={set.slug()}" }
-
-fn page_address() -> Text { "{window.location.origin}{window.location.pathname}" }
 
 pub fn toggle_hints() { @wants_hints = not @wants_hints }
 
@@ -197,11 +123,3 @@ fn note_change(act: Act?) {
   @latest = act
   save()
 }
-
-fn save() {
-  changed = copy @current
-  on_screen = copy @set
-  @saved.change(it => it.keep(changed, on_screen))
-}
-
-pub fn has_finished(other: Problem) -> Bool { hint.is_done(@saved.value.attempt_at(other).work) }
