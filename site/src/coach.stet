@@ -80,11 +80,11 @@ fn stroke_advice(work: Work, stroke: Stroke) -> Speech {
 }
 
 // What's said when no hint has been asked for. It never gives the next step away.
-pub fn commentary(work: Work, latest: Act?) -> Speech {
+pub fn commentary(work: Work, latest: Move?) -> Speech {
   if hint.is_done(work) { return praise(work) }
   Speech {
     lead: progress(work),
-    say: if latest is some(:hand(move)) { about_move(work, move) } else { question(work) },
+    say: if latest is some(move) { about_move(work, move) } else { question(work) },
   }
 }
 

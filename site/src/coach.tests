@@ -23,7 +23,8 @@ test "there are words for every hint on the way to the end" (problem: Problem, w
   while hint.next_act(work) is some(act) {
     expect not advice(work, act).lead.is_blank()
     work.apply(act)
-    expect commentary(work, act).lead.contains("every mark has a partner") == hint.is_done(work)
+    latest: Move? = if act is :hand(move) { move } else { none }
+    expect commentary(work, latest).lead.contains("every mark has a partner") == hint.is_done(work)
   }
 }
 
@@ -33,7 +34,7 @@ test "the commentary follows the blocks" {
     say: "We need to take away 3 tens. Do we have enough, or should we break a bigger block?",
   }
 
-  expect commentary(moved(58, 23, [:remove(:ones, 3)]), Act.hand(:remove(:ones, 3))) == Speech {
+  expect commentary(moved(58, 23, [:remove(:ones, 3)]), Move.remove(:ones, 3)) == Speech {
     lead: "Nothing on the paper disagrees with the blocks. Keep going.",
     say: "That makes 3 ones taken away, and 5 ones left on the mat.",
   }

@@ -9,7 +9,7 @@ pub view CoachView() {
   live speech = if session.hinted is some(act) {
     coach.advice(session.work, act)
   } else {
-    coach.commentary(session.work, session.latest)
+    coach.commentary(session.work, session.latest_move)
   }
 
   <section

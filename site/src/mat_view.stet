@@ -28,7 +28,6 @@ pub view MatView() {
 view Column(place: Place) {
   live mat = session.work.mat
   live count = @mat.remaining.at(place)
-  live latest: Move? = if session.latest is some(:hand(move)) { move } else { none }
 
   <div
     class="place place-{place.name}"
@@ -50,7 +49,7 @@ view Column(place: Place) {
       on.touchmove={if carrying.is_carrying { event.prevent_default() }}
       on.click={carrying.tap(place)}
     >
-      <Pile mat={@mat} place={place} latest={@latest}/>
+      <Pile mat={@mat} place={place} latest={session.latest_move}/>
     </div>
     <div class="moves">
       <MoveButton

@@ -45,17 +45,20 @@ fn is_hinted(mark: Mark) -> Bool {
 fn move_on(typed: Mark) {
   if not cursor.enters_itself(session.work, typed) { return }
   next = cursor.next_field(session.work, typed)
-  Window.focus(if next is some(mark) { field_id(mark) } else { "after-{field_id(typed)}" })
+  Window.focus(if next is some(mark) { field_id(mark) } else { rest_id(typed) })
 }
 
-fn field_id(mark: Mark) -> Text {
+// A column's top numbers share one id, since only one of them is a field at a time.
+fn field_id(mark: Mark) -> HtmlName {
   if mark is :answer(place) { "answer-{place.name}" } else { "rewrite-{mark.column().name}" }
 }
 
+fn rest_id(mark: Mark) -> HtmlName { "after-{field_id(mark)}" }
+
 // The focus rests just after a field when no other is to have it, so that Tab goes on from there.
 // On the new number's button, an Enter pressed out of habit would cross that number out.
-view PencilRest(field: Str) {
-  <span class="rest" id="after-{field}" tabindex="-1"></span>
+view PencilRest(after: Mark) {
+  <span class="rest" id={rest_id(after)} tabindex="-1"></span>
 }
 
 // The printed digit and the numbers written above it. The highest is a field while it's blank,
@@ -65,11 +68,6 @@ view TopNumbers(place: Place) {
   live column = session.work.paper.column(place)
   live open_level = level_of_field(place)
 
-  fn finish_typing() {
-    session.enter_number()
-    if @open_level is none { Window.focus("after-rewrite-{place.name}") }
-  }
-
   <div class="tops">
     for level in 0..=(@open_level else @column.rewrites.size) {
       <TopNumber place={place} level={level}/>
@@ -77,17 +75,13 @@ view TopNumbers(place: Place) {
     if @open_level is some(level) {
       <div class="cell" key={level}>
         <NumberField
-          id="rewrite-{place.name}"
+          mark={:rewrite(place, level)}
           class.hinted={is_hinted(:rewrite(place, level)) or is_hinted(:crossing(place, level + 1))}
           aria-label="New number of {place.name}"
-          number={@column.rewrites.get(level)}
           on.write={draw(:rewrite(place, level, value))}
-          on.typed={move_on(:rewrite(place, level))}
-          on.clear={draw(:erase(:rewrite(place, level)))}
           on.click={
             if not @column.is_top_crossed and not is_wrong(place, level) { cross_out(place) }
           }
-          on.keydown.enter.prevent={finish_typing()}
         />
         <Partners
           mark={
@@ -96,7 +90,7 @@ view TopNumbers(place: Place) {
         />
       </div>
     }
-    <PencilRest field="rewrite-{place.name}"/>
+    <PencilRest after={:rewrite(place, 0)}/>
   </div>
 }
 
@@ -111,7 +105,7 @@ fn is_wrong(place: Place, level: Size) -> Bool { @mistakes.has(:rewrite(place, l
 
 fn cross_out(place: Place) {
   draw(:cross_out(place))
-  Window.focus("rewrite-{place.name}")
+  Window.focus(field_id(:rewrite(place, session.work.paper.column(place).rewrites.size)))
 }
 
 view TopNumber(place: Place, level: Size) {
@@ -159,52 +153,58 @@ view BottomDigit(place: Place) {
 view AnswerDigit(place: Place) {
   <div class="cell answer">
     <NumberField
-      id="answer-{place.name}"
+      mark={:answer(place)}
       class.hinted={is_hinted(:answer(place))}
       aria-label="Answer: {place.name}"
-      number={session.work.paper.column(place).answer}
       on.write={draw(:answer(place, value))}
-      on.typed={move_on(:answer(place))}
-      on.clear={draw(:erase(:answer(place)))}
     />
     <Partners mark={:answer(place)}/>
-    <PencilRest field="answer-{place.name}"/>
+    <PencilRest after={:answer(place)}/>
   </div>
 }
 
-// Anything but a number that the mat could hold is ignored. `on.typed` follows `on.write`, unless
-// the number came of deleting.
-view NumberField(id: HtmlName, number: Number?, on.write: Number, on.typed, on.clear, ...input) {
-  var is_looking_away = false
-  live text: Text = if number is some(written) { "{written}" } else { "" }
+// The field in which a mark's number is typed. Anything but a number that the mat could hold is
+// ignored.
+view NumberField(mark: Mark, on.write: Number, ...input) {
+  live text: Text = if session.work.paper.number(mark) is some(written) { "{written}" } else { "" }
 
   fn read(typed: Str, input_type: Str) {
     if is_browser_undo(input_type) { return }
-    if typed.is_blank() { return on.clear() }
+    if typed.is_blank() { return draw(:erase(mark)) }
     if typed.trim().parse_digits(10) is some(parsed) and Number.of(parsed) is some(written) {
       on.write(written)
-      if input_type.starts_with("insert") { on.typed() }
+
+      // Deleting never moves the cursor on.
+      if input_type.starts_with("insert") { move_on(mark) }
     }
   }
 
-  // A field is also blurred when the parent looks at another tab, window or app. That isn't leaving
-  // it, and it's then still the page's active element.
+  // A top number that's right becomes a button once it's entered, so the focus has to rest.
+  fn press_enter(press: KeyEvent) {
+    session.tell_typing(:enter_key)
+    :rewrite(place, _) = mark else return
+    press.prevent_default()
+    if level_of_field(place) is none { Window.focus(rest_id(mark)) }
+  }
+
+  // A field is also blurred when the parent looks at another tab, window or app. It's then still
+  // the page's active element.
   fn lose_focus() {
-    @is_looking_away = document.active_element?.id == id
-    if not @is_looking_away { session.enter_number() }
+    is_still_active = document.active_element?.id == field_id(mark)
+    session.tell_typing(if is_still_active { :look_away } else { :leave_field })
   }
 
   <input
-    id={id}
+    id={field_id(mark)}
     class="penciled"
     inputmode="numeric"
     autocomplete="off"
     value={@text}
-    on.focus={if not @is_looking_away { session.finish_number() }}
+    on.focus={session.tell_typing(:come_to_field)}
     on.beforeinput={if is_browser_undo(event.input_type) { event.prevent_default() }}
     on.input={read(value, event.input_type)}
     on.blur={lose_focus()}
-    on.keydown.enter={session.enter_number()}
+    on.keydown.enter={press_enter(event)}
     ...
   />
 }

@@ -7,12 +7,14 @@ import extra/undo
 import ./attempt { Attempt, Trouble }
 import ./hint
 import ./lessons { Lesson }
+import ./mat { Move }
 import ./paper { Mark }
 import ./practice { PracticeSet }
 import ./problem { Problem }
 import ./progress
 import ./shelf { Shelf }
 import ./slips
+import ./typing { Typing }
 import ./work { Act, Work }
 
 part session/address
@@ -22,11 +24,11 @@ part session/saving
 pub data UndoStep { work: Work, cleared: Trouble = Trouble {} }
 pub var history = undo.History<UndoStep>.new()
 
-// A number that's on the paper, but isn't judged yet, since it may be the 1 of a 13.
-pub var being_typed: Mark? = none
+var typing = Typing()
+pub live being_typed = @typing.unentered
 
-// What has just been done, for the page to animate and talk about.
-pub var latest: Act? = none
+// The newest change, if it was a move of the blocks, for the page to animate and talk about.
+pub var latest_move: Move? = none
 
 pub var wants_hints = false
 
@@ -34,42 +36,29 @@ pub var wants_hints = false
 pub live hinted: Act? = if @wants_hints { hint.next_act(@work) } else { none }
 pub live is_done = hint.is_done(@work)
 
-fn take_up(take kept: Attempt) {
-  replace_work(kept.work)
-  @trouble = kept.trouble
-  @history.clear()
-  @latest = none
-}
-
-// If this changes the number that's being typed, what's left there isn't the parent's to enter.
-fn replace_work(take next: Work) {
-  if @being_typed is some(mark) and next.paper.number(mark) != @work.paper.number(mark) {
-    @being_typed = none
-  }
-
-  @work = next
-}
-
 pub fn toggle_hints() { @wants_hints = not @wants_hints }
 
 pub fn follow_hint() {
-  finish_number()
+  tell_typing(:show_me)
   act = copy @hinted else return
   carry_out(act)
   add_trouble(Trouble { show_me_steps: 1 })
 }
 
-// Does something that the parent did by hand.
+// Does something that the parent did by hand. Any mark but a number is judged at once.
 pub fn perform(act: Act) {
   mark: Mark? = if act is :pencil(stroke) { @work.paper.target(stroke) } else { none }
-
-  // A touch screen may leave the focus in a field, though the parent has gone on to something else.
-  if mark != @being_typed { enter_number() }
+  tell_typing(:turn_to(mark))
   carry_out(act)
-  if act is :pencil(stroke) and stroke.is_number() { @being_typed = mark } else { judge(mark) }
+  if number_written_by(act) is some(number) { tell_typing(:digit_key(number)) } else { judge(mark) }
 }
 
-pub fn enter_number() { judge(@being_typed.take()) }
+// typing.stet says what each event does to a number that's being typed.
+pub fn tell_typing(event: typing.Event) { judge(@typing.hear(event)) }
+
+fn number_written_by(act: Act) -> Mark? {
+  if act is :pencil(stroke) and stroke.is_number() { @work.paper.target(stroke) } else { none }
+}
 
 fn judge(made: Mark?) {
   if made is some(mark) and slips.slip_of(@work, mark) is some(slip) {
@@ -86,21 +75,10 @@ fn carry_out(act: Act) {
   before = copy @work
   @work.apply(act)
   if @work == before { return }
-  if not is_retyping(act) { @history.record(UndoStep { work: before }) }
-  note_change(act)
-}
-
-// The keystrokes of one number are undone together.
-fn is_retyping(act: Act) -> Bool {
-  (some(:pencil(earlier)), :pencil(stroke)) = (@latest, act) else return false
-  earlier.is_number()
-    and stroke.is_number()
-    and @work.paper.target(earlier) == @work.paper.target(stroke)
-}
-
-// Whatever is written next is a step of its own for Undo, even in the same field.
-pub fn finish_number() {
-  if @latest is some(:pencil(_)) { @latest = none }
+  written = number_written_by(act)
+  if @typing.begins_undo_step(written) { @history.record(UndoStep { work: before }) }
+  @latest_move = if act is :hand(move) { move } else { none }
+  save()
 }
 
 pub fn step_back() {
@@ -108,18 +86,26 @@ pub fn step_back() {
   if not @history.undo(edit step) { return }
   replace_work(step.work)
   @trouble = @trouble.plus(step.cleared)
-  note_change(none)
+  save()
 }
 
 pub fn start_over() {
-  enter_number()
+  tell_typing(:start_over)
   @history.record(UndoStep { work: @work, cleared: @trouble })
-  @work = Work(@work.problem)
+  replace_work(Work(@work.problem))
   @trouble = Trouble {}
-  note_change(none)
+  save()
 }
 
-fn note_change(act: Act?) {
-  @latest = act
-  save()
+// Goes on from saved work, which this tab's Undo knows nothing of.
+fn take_up(take kept: Attempt) {
+  replace_work(kept.work)
+  @trouble = kept.trouble
+  @history.clear()
+}
+
+fn replace_work(take next: Work) {
+  @typing.follow(@work.paper, next.paper)
+  @work = next
+  @latest_move = none
 }

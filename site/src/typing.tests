@@ -21,6 +21,15 @@ test "a typed number is judged only once it's entered or left" {
   expect saved_trouble(tab, "53-27") == Trouble { slips: [:answer_digit] }
 }
 
+test "a number is entered by a tap elsewhere that leaves the focus in its field" {
+  tab = open_tab("/?sum=53-27")
+  tab.type("Answer: ones", "4")
+  tab.fire_event(each("Break 1 ten", "Start over"), "click")
+  tab.fire_event("Undo", "click")
+  expect cursor_in(tab) == "Answer: ones"
+  expect saved_trouble(tab, "53-27") == Trouble { slips: [:upside_down] }
+}
+
 test "a number that's left by going Back counts against its own sum" {
   tab = open_tab("/?sum=58-23")
   tab.click("New sum")

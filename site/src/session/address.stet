@@ -36,7 +36,7 @@ task protect_set {
 task follow_address {
   restart on @problem
 
-  enter_number()
+  tell_typing(:leave_sum)
   take_up(@saved.value.attempt_at(@problem))
   @wants_hints = false
 }
