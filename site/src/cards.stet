@@ -1,5 +1,5 @@
 // Groups the marks that have no partner into the cards that explain them.
-import ./hint
+import ./mistakes { mistakes }
 import ./paper { Mark }
 import ./reasons { Stray }
 import ./story
@@ -10,9 +10,9 @@ pub data Card { key mark: Mark, title: Text, explanation: Text, is_early: Bool }
 
 pub fn cards(work: Work) -> List<Card> {
   // A card is calm just if its mark isn't a mistake.
-  claim every card in result { card.is_early == not hint.mistakes(work).has(card.mark) }
+  claim every card in result { card.is_early == not mistakes(work).has(card.mark) }
 
-  (strays, mistakes) = (reasons.strays(work), hint.mistakes(work))
+  (strays, mistaken) = (reasons.strays(work), mistakes(work))
   var cards = List<Card>()
   for stray in strays {
     shared = strays.filter(other => other == stray or share_a_card(stray, other))
@@ -25,7 +25,7 @@ pub fn cards(work: Work) -> List<Card> {
       mark: stray.mark,
       title: "{stray.mark.column().title}: {marks.join(", ")}",
       explanation: explained.explanation(work),
-      is_early: not mistakes.has(stray.mark),
+      is_early: not mistaken.has(stray.mark),
     })
   }
 

@@ -1,5 +1,5 @@
 // When a typed number is entered for the parent, and where the cursor goes next.
-import ./hint
+import ./mistakes { mistakes, with_mat_finished }
 import ./pairing
 import ./paper { Mark }
 import ./places { Number, Place, is_start_of, left_to_right }
@@ -10,19 +10,19 @@ import ./work { Work }
 // Whether the number that has just been typed as this mark needs no Enter.
 pub fn enters_itself(work: Work, typed: Mark) -> Bool {
   // A wrong number is never entered for the parent.
-  claim if hint.mistakes(work).has(typed) { not result }
+  claim if mistakes(work).has(typed) { not result }
 
   claim if typed is :answer(_) and work.paper.has(typed) {
     result == school.is_right(work.problem, work.paper, typed)
   }
 
-  claim if typed is :rewrite(place, _) and not hint.mistakes(work).has(typed) {
+  claim if typed is :rewrite(place, _) and not mistakes(work).has(typed) {
     result
       == not (pairing.could_be_longer(work, place)
-        or pairing.could_be_longer(hint.with_mat_finished(work), place))
+        or pairing.could_be_longer(with_mat_finished(work), place))
   }
 
-  not hint.mistakes(work).has(typed) and not may_be_half_typed(work, typed)
+  not mistakes(work).has(typed) and not may_be_half_typed(work, typed)
 }
 
 // On 325 − 168 the tens may become 1, 11 or 12. Moving on after the 1 would put the next digit in
@@ -30,7 +30,7 @@ pub fn enters_itself(work: Work, typed: Mark) -> Bool {
 fn may_be_half_typed(work: Work, typed: Mark) -> Bool {
   :rewrite(place, _) = typed else return false
   pairing.has_longer_number(work, place)
-    or pairing.has_longer_number(hint.with_mat_finished(work), place)
+    or pairing.has_longer_number(with_mat_finished(work), place)
 }
 
 // A top number that's no mistake can be typed to its end, so none of its digits goes astray.
@@ -48,14 +48,14 @@ pub proof fn a_right_number_is_never_cut_short(
   require typed.paper.column(place).rewrites == under + [start]
   require meant.paper.column(place).rewrites == under + [whole]
   require is_start_of(start, whole)
-  require not hint.mistakes(meant).has(mark)
+  require not mistakes(meant).has(mark)
 
   claim not enters_itself(typed, mark)
 
   pairing.a_longer_number_is_found(typed, meant, place, under, start, whole)
   pairing.a_longer_number_is_found(
-    hint.with_mat_finished(typed),
-    hint.with_mat_finished(meant),
+    with_mat_finished(typed),
+    with_mat_finished(meant),
     place,
     under,
     start,

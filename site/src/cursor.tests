@@ -1,4 +1,5 @@
 import ./lessons { Lesson }
+import ./mistakes { mistakes, with_mat_finished }
 import ./places { Number }
 import ./problem { Problem }
 import ./samples { Whim, moved, rewriting, right_digit, wander }
@@ -48,7 +49,7 @@ test "numbers enter themselves as they would if each longer one were tried" (
   written = List.filled_by(80, number => work.after([:pencil(:rewrite(place, level, number))]))
   var right = List<Text>()
   for number, typed in written {
-    if not hint.mistakes(typed).has(:rewrite(place, level)) { right.push("{number}") }
+    if not mistakes(typed).has(:rewrite(place, level)) { right.push("{number}") }
   }
 
   for number, typed in written {
@@ -64,13 +65,13 @@ test "after a top number comes the leftmost crossing-out that has no number" {
   again = written.after([Act.pencil(:cross_out(:hundreds))] + rewriting(:ones, [12]))
   expect next_field(again, :rewrite(:ones, 0)) == Mark.rewrite(:hundreds, 1)
 
-  finished = hint.with_mat_finished(moved(53, 27, []))
+  finished = with_mat_finished(moved(53, 27, []))
   expect next_field(finished.after(rewriting(:tens, [4])), :rewrite(:tens, 0)) is none
 }
 
 // The boxes that the cursor visits, as right digits are typed beside a finished mat.
 fn boxes_visited(start: Number, away: Number, first: Place) -> Text {
-  var work = hint.with_mat_finished(moved(start, away, [])), visited = List<Text>()
+  var work = with_mat_finished(moved(start, away, [])), visited = List<Text>()
   var field: Mark? = :answer(first)
   while field is some(:answer(place)) {
     visited.push(place.initial)

@@ -1,4 +1,5 @@
 import ./lessons { Lesson }
+import ./mistakes { mistakes }
 import ./problem { Problem }
 import ./samples { Habit, Whim, moved, rewriting, right_digit, school_marks, wander }
 

@@ -1,14 +1,14 @@
 // The written column sum.
 import browser
 import ./cursor
-import ./hint
+import ./mistakes { mistakes }
 import ./pairing
 import ./paper { Mark, Stroke }
 import ./places { Number, Place }
 import ./session
 import ./tags { StrayTag, Tag }
 
-live mistakes = hint.mistakes(session.work)
+live mistaken = mistakes(session.work)
 
 pub view PaperView() {
   <section class="paper light" aria-label="The written sum">
@@ -101,7 +101,7 @@ fn level_of_field(place: Place) -> Size? {
   if column.is_top_crossed or is_typing or is_wrong(place, level) { level } else { none }
 }
 
-fn is_wrong(place: Place, level: Size) -> Bool { @mistakes.has(:rewrite(place, level)) }
+fn is_wrong(place: Place, level: Size) -> Bool { @mistaken.has(:rewrite(place, level)) }
 
 fn cross_out(place: Place) {
   draw(:cross_out(place))
@@ -219,6 +219,6 @@ view Partners(mark: Mark) {
   if not session.work.paper.marks(mark.column()).has(mark) { return }
   <span class="tags">
     for step in @steps key step { <Tag step={step}/> }
-    if @steps.is_empty() { <StrayTag is_early={not @mistakes.has(mark)}/> }
+    if @steps.is_empty() { <StrayTag is_early={not @mistaken.has(mark)}/> }
   </span>
 }

@@ -1,5 +1,5 @@
 // Works out why a mark has no partner, and says so in words for a child.
-import ./hint
+import ./mistakes { mistakes }
 import ./pairing
 import ./paper { Mark }
 import ./places { Place }
@@ -34,11 +34,11 @@ pub fn strays(work: Work) -> List<Stray> {
 
   // A mistake is never passed off as early.
   claim every stray in result {
-    if stray.reason is :early | :skipped_zero(_) { not hint.mistakes(work).has(stray.mark) }
+    if stray.reason is :early | :skipped_zero(_) { not mistakes(work).has(stray.mark) }
   }
 
-  mistakes = hint.mistakes(work)
-  pairing.strays(work).map(mark => Stray { mark, reason: reason_for(work, mark, mistakes) })
+  mistaken = mistakes(work)
+  pairing.strays(work).map(mark => Stray { mark, reason: reason_for(work, mark, mistaken) })
 }
 
 // A child is never told that a right mark is wrong, but only that the blocks have to catch up.
@@ -79,20 +79,20 @@ spec fn is_truthful(work: Work, mark: Mark, reason: Reason) -> Bool {
   }
 }
 
-fn reason_for(work: Work, mark: Mark, mistakes: [Mark]) -> Reason {
-  proved require every mistake in mistakes {
+fn reason_for(work: Work, mark: Mark, mistaken: [Mark]) -> Reason {
+  proved require every mistake in mistaken {
     pairing.is_stray(work, mistake) and not school.is_right(work.problem, work.paper, mistake)
   }
 
   claim if pairing.is_stray(work, mark) { is_fair(work, mark, result) }
   claim if pairing.is_stray(work, mark) { is_truthful(work, mark, result) }
 
-  is_early = not mistakes.has(mark)
+  is_early = not mistaken.has(mark)
   match mark {
     :crossing(_, _) if is_early => :early
     :rewrite(place, level) if is_early => early_reason(work, place, level)
     :crossing(place, level) | :rewrite(place, level)
-      if level > 0 and mistakes.has(:rewrite(place, level - 1)) => :built_on_stray
+      if level > 0 and mistaken.has(:rewrite(place, level - 1)) => :built_on_stray
     :crossing(_, _) => :no_trade
     :rewrite(place, level) => rewrite_reason(work, place, level)
     :payback(_) => :paid_back

@@ -1,6 +1,6 @@
 // Which marks a teacher hears about, and under what name.
 import json { Json }
-import ./hint
+import ./mistakes { mistakes, with_mat_finished }
 import ./pairing
 import ./paper { Mark }
 import ./places { Number, Place }
@@ -20,14 +20,14 @@ pub Slip is Json
 
 // Judges a mark that has just been made.
 pub fn slip_of(work: Work, mark: Mark) -> Slip? {
-  claim (result is not none) == (hint.mistakes(work).has(mark) and not begins_a_detour(work, mark))
+  claim (result is not none) == (mistakes(work).has(mark) and not begins_a_detour(work, mark))
   claim if result is some(slip) { slip == kind(work, mark) }
 
   // Right work is never blamed, whatever has or hasn't been done on the mat.
   claim if school.is_right(work.problem, work.paper, mark) { result is none }
   claim if pairing.has_partner(work, mark) { result is none }
 
-  if not hint.mistakes(work).has(mark) or begins_a_detour(work, mark) { return none }
+  if not mistakes(work).has(mark) or begins_a_detour(work, mark) { return none }
   match mark {
     :crossing(_, _) | :rewrite(_, _) => :top_number
     :payback(_) => :pay_back
@@ -54,7 +54,7 @@ fn begins_a_detour(work: Work, mark: Mark) -> Bool {
   :crossing(place, level) = mark else return false
   level == work.paper.column(place).rewrites.size
     and (pairing.has_more_to_show(work, place)
-      or pairing.has_more_to_show(hint.with_mat_finished(work), place))
+      or pairing.has_more_to_show(with_mat_finished(work), place))
 }
 
 // A crossing-out is never blamed if the number that's then written above it has a partner.

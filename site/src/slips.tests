@@ -1,3 +1,4 @@
+import ./hint
 import ./lessons { Lesson }
 import ./mat { Move }
 import ./places { Number, Place }
