@@ -6,7 +6,7 @@ import ./coach_view { CoachView }
 import ./mat_view { MatView }
 import ./note_view { NoteDialog }
 import ./paper_view { PaperView }
-import ./partners_view { PartnerList, StrayList }
+import ./partners_view { CardList, PartnerList }
 import ./session
 import ./strip { Strip }
 import ./toolbar { Toolbar }
@@ -57,7 +57,7 @@ view Page() {
     <div class="desk" key={session.work.problem.slug()}>
       <MatView/>
       <PaperView/>
-      <StrayList/>
+      <CardList/>
       <PartnerList/>
     </div>
     <NoteDialog/>

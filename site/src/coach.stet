@@ -109,9 +109,9 @@ fn progress(work: Work) -> Text {
     warnings.push("Too many {overfull.map(place => place.name).join(" and ")} were taken.")
   }
 
-  strays = pairing.strays(work).size
-  if strays > 0 {
-    marks = strays.with_noun("mark has", "marks have")
+  strays = pairing.strays(work)
+  if not strays.is_empty() {
+    marks = strays.size.with_noun("mark has", "marks have")
     warnings.push("{marks} no partner yet. See why under the paper.")
   }
 

@@ -164,8 +164,8 @@ fn catching_up(work: Work) -> Stroke? {
       }
     }
 
-    is_ahead = strays.any(mark => mark is :rewrite(_, _) and mark.column() == place)
-    if is_ahead or pairing.unwritten(work, place).is_empty() { continue }
+    has_stray_number = strays.any(mark => mark is :rewrite(_, _) and mark.column() == place)
+    if has_stray_number or pairing.unwritten(work, place).is_empty() { continue }
     column = work.paper.column(place)
     prove not strays.has(:rewrite(place, pairing.paired(work, place)))
     prove pairing.paired(work, place) == column.rewrites.size

@@ -1,4 +1,4 @@
-// The two lists under the desk: marks with a partner, and marks without one.
+// The two lists under the desk: moves with their marks, and the cards for marks with no partner.
 import icons { Icon }
 import ./cards
 import ./session
@@ -30,18 +30,18 @@ pub view PartnerList() {
   </section>
 }
 
-pub view StrayList() {
-  live strays = cards.cards(session.work)
+pub view CardList() {
+  live shown = cards.cards(session.work)
 
   <section class="strays" tabindex="-1">
     <h2>"Marks with no partner"</h2>
-    if @strays.is_empty() {
+    if @shown.is_empty() {
       <p class="muted">
         "None. If a mark doesn't match the blocks, you'll find words for your child here."
       </p>
     }
     <ul aria-live="polite">
-      for card in @strays {
+      for card in @shown {
         <li class.early={card.is_early}>
           <StrayTag is_early={card.is_early}/>
           <b>{card.title}</b>

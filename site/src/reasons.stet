@@ -8,7 +8,7 @@ import ./school
 import ./work { Work }
 
 pub type Reason =
-  | early
+  | ahead_of_trade
   | no_trade
   | built_on_stray
   | skipped_zero(empty: Place)
@@ -24,27 +24,34 @@ pub type Reason =
   | trade_to_come
   | wrong_answer(written: Int)
 
-pub data Stray { key mark: Mark, reason: Reason }
+// Why one stray has no partner. An early answer digit has the same reasons as a wrong one, so the
+// reason alone doesn't say whether a mark is early.
+pub data Diagnosis { mark: Mark, reason: Reason, is_early: Bool }
 
-pub fn strays(work: Work) -> List<Stray> {
+pub fn diagnoses(work: Work) -> List<Diagnosis> {
   // A mark gets a reason just if it has no partner.
-  claim result.map(stray => stray.mark) == pairing.strays(work)
-  claim every stray in result { is_fair(work, stray.mark, stray.reason) }
-  claim every stray in result { is_truthful(work, stray.mark, stray.reason) }
+  claim result.map(found => found.mark) == pairing.strays(work)
+  claim every found in result { is_fair(work, found.mark, found.reason) }
+  claim every found in result { is_truthful(work, found.mark, found.reason) }
 
   // A mistake is never passed off as early.
-  claim every stray in result {
-    if stray.reason is :early | :skipped_zero(_) { not mistakes(work).has(stray.mark) }
+  claim every found in result { found.is_early == not mistakes(work).has(found.mark) }
+  claim every found in result {
+    if found.reason is :ahead_of_trade | :skipped_zero(_) { not mistakes(work).has(found.mark) }
   }
 
   mistaken = mistakes(work)
-  pairing.strays(work).map(mark => Stray { mark, reason: reason_for(work, mark, mistaken) })
+  pairing.strays(work).map(mark => Diagnosis {
+    mark,
+    reason: reason_for(work, mark, mistaken),
+    is_early: not mistaken.has(mark),
+  })
 }
 
 // A child is never told that a right mark is wrong, but only that the blocks have to catch up.
 spec fn is_fair(work: Work, mark: Mark, reason: Reason) -> Bool {
   not school.is_right(work.problem, work.paper, mark)
-    or reason is :early | :skipped_zero(_) | :not_taken | :took_too_many | :trade_to_come
+    or reason is :ahead_of_trade | :skipped_zero(_) | :not_taken | :took_too_many | :trade_to_come
 }
 
 // What each explanation tells the child is so, and what it asks them to do is called for.
@@ -56,7 +63,7 @@ spec fn is_truthful(work: Work, mark: Mark, reason: Reason) -> Bool {
   top = work.paper.column(place).rewrites.last() else work.problem.top_digit(place)
   bottom = work.problem.bottom_digit(place)
   match reason {
-    :early | :no_trade => mark is :crossing(_, _) | :rewrite(_, _)
+    :ahead_of_trade | :no_trade => mark is :crossing(_, _) | :rewrite(_, _)
     :built_on_stray => mark is :crossing(_, level) | :rewrite(_, level)
       and level > pairing.paired(work, place)
       and not school.are_school_numbers(work.problem, work.paper, place, level)
@@ -89,7 +96,7 @@ fn reason_for(work: Work, mark: Mark, mistaken: [Mark]) -> Reason {
 
   is_early = not mistaken.has(mark)
   match mark {
-    :crossing(_, _) if is_early => :early
+    :crossing(_, _) if is_early => :ahead_of_trade
     :rewrite(place, level) if is_early => early_reason(work, place, level)
     :crossing(place, level) | :rewrite(place, level)
       if level > 0 and mistaken.has(:rewrite(place, level - 1)) => :built_on_stray
@@ -101,12 +108,12 @@ fn reason_for(work: Work, mark: Mark, mistaken: [Mark]) -> Reason {
 }
 
 fn early_reason(work: Work, place: Place, level: Size) -> Reason {
-  source = place.larger() else return :early
+  source = place.larger() else return :ahead_of_trade
 
   // A number may also grow by a join, but only a broken block takes it past the printed digit.
   shows_new_blocks = pairing.number_at(work, place, level + 1) > work.problem.top_digit(place)
   is_waiting = shows_new_blocks and is_short_below(work, source)
-  if is_waiting and work.mat.held(source) == 0 { :skipped_zero(source) } else { :early }
+  if is_waiting and work.mat.held(source) == 0 { :skipped_zero(source) } else { :ahead_of_trade }
 }
 
 // Whether the columns to the right of this one are worth less than is to be taken from them.
@@ -162,14 +169,14 @@ pub fn is_upside_down(work: Work, place: Place) -> Bool {
   top < bottom and written == bottom - top and written != work.problem.answer_digit(place)
 }
 
-pub fn Stray.explanation(self, work: Work) -> Text {
+pub fn Diagnosis.explanation(self, work: Work) -> Text {
   place = @mark.column()
   held = held_in_words(work, place)
   remaining = place.amount(work.mat.remaining.at(place))
   removed = work.mat.removed.at(place)
   (top, bottom) = (pairing.newest_number(work, place), work.problem.bottom_digit(place))
   match @reason {
-    :early => "Our pencil got ahead of our hands! We still have {held}. "
+    :ahead_of_trade => "Our pencil got ahead of our hands! We still have {held}. "
       + "Let's make the trade with the blocks too."
     :no_trade => "We only change a number when we trade blocks, and no trade goes with this mark. "
       + "We have {held}."

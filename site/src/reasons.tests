@@ -4,7 +4,7 @@ import ./samples { Whim, moved, rewriting, wander }
 import ./work { Act }
 
 fn reasons(work: Work, acts: [Act]) -> List<Reason> {
-  strays(work.after(acts)).map(stray => stray.reason)
+  diagnoses(work.after(acts)).map(found => found.reason)
 }
 
 test "a wrong number after a trade is traced to its likely cause" {
@@ -19,22 +19,24 @@ test "a wrong number after a trade is traced to its likely cause" {
 }
 
 test "a trade that's only on paper is early if the sum needs it" {
-  expect reasons(moved(52, 27, []), rewriting(:ones, [12])) == [Reason.early, :early]
+  expect reasons(moved(52, 27, []), rewriting(:ones, [12]))
+    == [Reason.ahead_of_trade, :ahead_of_trade]
   expect reasons(moved(58, 23, []), rewriting(:ones, [18])) == [Reason.no_trade, :no_trade]
   expect reasons(moved(403, 168, []), rewriting(:ones, [13]))
-    == [Reason.early, :skipped_zero(:tens)]
+    == [Reason.ahead_of_trade, :skipped_zero(:tens)]
 }
 
 test "a number that waits for a join doesn't send the child to break a bigger block" {
-  expect reasons(moved(58, 23, [:split(:tens)]), rewriting(:tens, [4, 5])) == [Reason.early, :early]
+  expect reasons(moved(58, 23, [:split(:tens)]), rewriting(:tens, [4, 5]))
+    == [Reason.ahead_of_trade, :ahead_of_trade]
   expect reasons(moved(1052, 67, [:split(:tens), :split(:tens)]), rewriting(:tens, [3, 4]))
-    == [Reason.early, :early]
+    == [Reason.ahead_of_trade, :ahead_of_trade]
 }
 
 test "a wrong number isn't blamed on the right number under it" {
   wrong: Number = each(8, 0)
   expect reasons(moved(403, 168, []), rewriting(:tens, [10, wrong]))
-    == [Reason.early, :early, :early, :no_trade]
+    == [Reason.ahead_of_trade, :ahead_of_trade, :ahead_of_trade, :no_trade]
 }
 
 test "an answer digit is checked against the blocks" {
@@ -56,7 +58,7 @@ test "upside down goes by the column's newest top number" {
   work =
     moved(342, 147, [:split(:tens)]).after(rewriting(:tens, [3]) + [:pencil(:answer(:tens, 1))])
   expect reasons(work, []) == [Reason.upside_down]
-  expect strays(work)[0].explanation(work).starts_with("That's 4 take away 3,")
+  expect diagnoses(work)[0].explanation(work).starts_with("That's 4 take away 3,")
 
   traded = moved(403, 168, [:split(:hundreds), :split(:tens)])
   six: List<Act> = [:pencil(:answer(:tens, 6))]
@@ -67,7 +69,7 @@ test "upside down goes by the column's newest top number" {
 test "an explanation counts the blocks as they are now" {
   work = moved(52, 27, [:split(:tens), :remove(:ones, 3)])
     .after(rewriting(:ones, [14]) + [:pencil(:answer(:ones, 9))])
-  expect strays(work).map(stray => stray.explanation(work)) == [
+  expect diagnoses(work).map(found => found.explanation(work)) == [
     "The paper says 14, but we have 12 ones, counting the tray. Let's count them again.",
     "We need to take away 7 ones, and so far we've taken 3. Let's take them first, and then count what's left.",
   ]
@@ -76,7 +78,7 @@ test "an explanation counts the blocks as they are now" {
 test "every mark has either a partner or an explanation" (problem: Problem, whims: List<Whim>) {
   work = wander(problem, whims)
   explained =
-    strays(work).filter(stray => not stray.explanation(work).is_blank()).map(stray => stray.mark)
+    diagnoses(work).filter(found => not found.explanation(work).is_blank()).map(found => found.mark)
   for mark in Place.all.flat_map(place => work.paper.marks(place)) {
     expect explained.has(mark) == pairing.partners(work, mark).is_empty()
   }
@@ -85,7 +87,7 @@ test "every mark has either a partner or an explanation" (problem: Problem, whim
 test "each explanation has its numbers and places the right way round" {
   work = moved(53, 27, [:split(:tens), :remove(:ones, 9)])
   cases: List<(Reason, Text)> = [
-    (:early, "We still have 13 ones, counting the tray."),
+    (:ahead_of_trade, "We still have 13 ones, counting the tray."),
     (:no_trade, "We have 13 ones, counting the tray."),
     (:skipped_zero(:tens), "New ones come from breaking a ten, and we have no tens yet."),
     (:added_one(:tens), "A ten doesn't turn into just 1 one."),
@@ -96,6 +98,7 @@ test "each explanation has its numbers and places the right way round" {
     (:wrong_answer(2), "The paper says 2, but we have 4 ones left."),
   ]
   for (reason, words) in cases {
-    expect Stray { mark: :answer(:ones), reason }.explanation(work).contains(words)
+    expect Diagnosis { mark: :answer(:ones), reason, is_early: false }.explanation(work)
+      .contains(words)
   }
 }
