@@ -7,6 +7,7 @@ import ./places { Place, left_to_right }
 import ./reasons { held_in_words }
 import ./route
 import ./story
+import ./top_numbers
 import ./work { Act, Work }
 
 // `lead` is for the parent, and `say` is for them to say to their child.
@@ -57,7 +58,7 @@ fn why_split(work: Work, source: Place) -> Text {
 fn stroke_advice(work: Work, stroke: Stroke) -> Speech {
   match stroke {
     :cross_out(place) => {
-      top = pairing.newest_number(work, place)
+      top = top_numbers.newest_number(work, place)
       Speech {
         lead: "Cross out the {top} in the {place.name}.",
         say: "We traded, so we don't have {place.amount(top)} any more.",

@@ -1,6 +1,6 @@
 // When a typed number is entered for the parent, and where the cursor goes next.
+import ./lookahead
 import ./mistakes { mistakes, with_mat_finished }
-import ./pairing
 import ./paper { Mark }
 import ./places { Number, Place, is_start_of, left_to_right }
 import ./route
@@ -18,8 +18,8 @@ pub fn enters_itself(work: Work, typed: Mark) -> Bool {
 
   claim if typed is :rewrite(place, _) and not mistakes(work).has(typed) {
     result
-      == not (pairing.could_be_longer(work, place)
-        or pairing.could_be_longer(with_mat_finished(work), place))
+      == not (lookahead.could_be_longer(work, place)
+        or lookahead.could_be_longer(with_mat_finished(work), place))
   }
 
   not mistakes(work).has(typed) and not may_be_half_typed(work, typed)
@@ -29,8 +29,8 @@ pub fn enters_itself(work: Work, typed: Mark) -> Bool {
 // another column, where it would be a slip.
 fn may_be_half_typed(work: Work, typed: Mark) -> Bool {
   :rewrite(place, _) = typed else return false
-  pairing.has_longer_number(work, place)
-    or pairing.has_longer_number(with_mat_finished(work), place)
+  lookahead.has_longer_number(work, place)
+    or lookahead.has_longer_number(with_mat_finished(work), place)
 }
 
 // A top number that's no mistake can be typed to its end, so none of its digits goes astray.
@@ -52,8 +52,8 @@ pub proof fn a_right_number_is_never_cut_short(
 
   claim not enters_itself(typed, mark)
 
-  pairing.a_longer_number_is_found(typed, meant, place, under, start, whole)
-  pairing.a_longer_number_is_found(
+  lookahead.a_longer_number_is_found(typed, meant, place, under, start, whole)
+  lookahead.a_longer_number_is_found(
     with_mat_finished(typed),
     with_mat_finished(meant),
     place,

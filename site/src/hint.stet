@@ -6,6 +6,7 @@ import ./paper { Mark, Paper, Stroke }
 import ./places { Number, Place, left_to_right }
 import ./route
 import ./school
+import ./top_numbers { shown }
 import ./work { Act, Work }
 
 part proofs/hint
@@ -19,7 +20,7 @@ pub fn is_done(work: Work) -> Bool {
   // The top numbers of a finished paper are what the columns hold.
   claim if result {
     every place: Place {
-      pairing.shown(work, place, work.paper.column(place).rewrites.size) == work.mat.held(place)
+      shown(work, place, work.paper.column(place).rewrites.size) == work.mat.held(place)
     }
   }
 
@@ -105,7 +106,7 @@ pub fn next_act(work: Work) -> Act? {
 spec fn is_true_to_the_mat(work: Work, stroke: Stroke) -> Bool {
   match stroke {
     :cross_out(place) =>
-      pairing.shown(work, place, work.paper.column(place).rewrites.size) != work.mat.held(place)
+      shown(work, place, work.paper.column(place).rewrites.size) != work.mat.held(place)
     :rewrite(place, _, number) => number == work.mat.held(place)
     :answer(place, digit) =>
       digit == work.mat.remaining.at(place) and digit == work.problem.answer_digit(place)
@@ -160,7 +161,7 @@ fn catching_up(work: Work) -> Stroke? {
   for at, place in left_to_right {
     invariant every passed in left_to_right[..at] {
       if has_no_stray(work, passed) {
-        pairing.shown(work, passed, pairing.paired(work, passed)) == work.mat.held(passed)
+        shown(work, passed, pairing.paired(work, passed)) == work.mat.held(passed)
       }
     }
 
@@ -182,7 +183,7 @@ fn catching_up(work: Work) -> Stroke? {
       is_complete(work, place) == school.is_correct_column(work.problem, work.paper, place)
     }
   } by {
-    prove pairing.shown(work, place, pairing.paired(work, place)) == work.mat.held(place)
+    prove shown(work, place, pairing.paired(work, place)) == work.mat.held(place)
     only_the_digit_is_left(work, place)
   }
 

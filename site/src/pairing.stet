@@ -2,9 +2,10 @@
 import ./mat { Move }
 import ./matching { History, Stage, stage_at }
 import ./paper { Mark }
-import ./places { Number, Place, is_start_of }
+import ./places { Place }
 import ./route
 import ./school
+import ./top_numbers { number_at, rewrites, shown }
 import ./work { Work }
 
 part proofs/orders
@@ -114,86 +115,6 @@ pub fn unwritten(work: Work, place: Place) -> List<Step> {
   steps_between(work, place, from, to)
 }
 
-// Whether one more number could be written above a column, and have a partner.
-pub fn has_more_to_show(work: Work, place: Place) -> Bool {
-  claim result == could_show_more(work, place)
-
-  history(work, place).can_go_on(rewrites(work, place))
-}
-
-spec fn could_show_more(work: Work, place: Place) -> Bool {
-  any stages: List<Stage> {
-    any next: Stage { is_next_stage(work, place, stages, next) }
-  }
-}
-
-// All the new numbers have stages, and at one that's further on the column holds something else.
-spec fn is_next_stage(work: Work, place: Place, stages: [Stage], next: Stage) -> Bool {
-  follows_the_mat(work, place, stages)
-    and stages.size == work.paper.column(place).rewrites.size
-    and matching.end(stages).leads_to(next)
-    and next.leads_to(last_stage(work))
-    and held_at(work, place, next) != shown(work, place, stages.size)
-}
-
-// Whether more digits after a column's newest number could give one that has a partner.
-pub fn has_longer_number(work: Work, place: Place) -> Bool {
-  claim result == could_be_longer(work, place)
-
-  newest = work.paper.column(place).rewrites.last() else return false
-  column = history(work, place)
-  candidates = column.possible_numbers()
-  prove every stage: Stage {
-    if stage.leads_to(last_stage(work)) { candidates.has(held_at(work, place, stage)) }
-  } by {
-    prove held_at(work, place, stage)
-      == column.printed + column.left[stage.left] + column.right[stage.right]
-  }
-
-  prove every number: Int {
-    if could_be_instead(work, place, number) { candidates.has(number) }
-  }
-
-  candidates.any(longer => is_start_of(newest, longer) and fits_instead(work, place, longer))
-}
-
-// Whether a number would have a partner, if it took the place of the column's newest.
-fn fits_instead(work: Work, place: Place, number: Int) -> Bool {
-  proved require not work.paper.column(place).rewrites.is_empty()
-  claim result == could_be_instead(work, place, number)
-
-  numbers = rewrites(work, place)
-  history(work, place).can_go_on_to(numbers[..numbers.size - 1], number)
-}
-
-pub spec fn could_be_longer(work: Work, place: Place) -> Bool {
-  work.paper.column(place).rewrites.last() is some(newest) and any longer: Int {
-    is_start_of(newest, longer) and could_be_instead(work, place, longer)
-  }
-}
-
-spec fn could_be_instead(work: Work, place: Place, number: Int) -> Bool {
-  any stages: List<Stage> {
-    any next: Stage { is_stage_instead(work, place, stages, next, number) }
-  }
-}
-
-// The new numbers under the newest have stages, and `number` would have the next one.
-spec fn is_stage_instead(
-  work: Work,
-  place: Place,
-  stages: [Stage],
-  next: Stage,
-  number: Int,
-) -> Bool {
-  follows_the_mat(work, place, stages)
-    and stages.size == work.paper.column(place).rewrites.size - 1
-    and matching.end(stages).leads_to(next)
-    and next.leads_to(last_stage(work))
-    and number == held_at(work, place, next)
-    and number != shown(work, place, stages.size)
-}
-
 // An answer digit counts the blocks that are left once its column is dealt with. One that's true
 // only until the next trade doesn't count.
 pub fn is_answered(work: Work, place: Place) -> Bool {
@@ -221,18 +142,6 @@ pub fn is_settled(work: Work, place: Place) -> Bool {
     and work.mat.remaining.at(place) == work.problem.answer_digit(place)
 }
 
-// The number that a crossing at this level goes through.
-pub fn number_at(work: Work, place: Place, level: Int) -> Int {
-  claim result == shown(work, place, level)
-
-  matching.number_at(work.problem.top_digit(place), rewrites(work, place), level)
-}
-
-// The highest number in a column, whether or not it has been crossed out.
-pub fn newest_number(work: Work, place: Place) -> Int {
-  number_at(work, place, work.paper.column(place).rewrites.size)
-}
-
 // A stage for each of a column's new numbers, up to the first that the blocks can't explain.
 fn reading(work: Work, place: Place) -> List<Stage> {
   claim follows_the_mat(work, place, result)
@@ -241,7 +150,8 @@ fn reading(work: Work, place: Place) -> List<Stage> {
   history(work, place).longest_reading(rewrites(work, place))
 }
 
-fn history(work: Work, place: Place) -> History {
+// What a column has gained from each side, trade by trade.
+pub fn history(work: Work, place: Place) -> History {
   History {
     printed: work.problem.top_digit(place),
     left: running_gains(trades(work), place, :left),
@@ -303,10 +213,6 @@ fn lasting(made: [Move], place: Place, side: Side, from: Size, to: Size) -> List
   kept
 }
 
-fn rewrites(work: Work, place: Place) -> List<Int> {
-  work.paper.column(place).rewrites.map(number => Int(number))
-}
-
 spec fn trades_made(work: Work) -> [Move] {
   work.moves.filter(move => move is :split(_) | :join(_))
 }
@@ -316,24 +222,19 @@ spec fn gain_by(work: Work, step: Step, place: Place) -> Int {
   if step is :trade(at) and trades_made(work).get(at) is some(move) { move.gain(place) } else { 0 }
 }
 
-// The number that someone would read at this level of a column.
-pub spec fn shown(work: Work, place: Place, level: Int) -> Int {
-  work.paper.column(place).rewrites.get(level - 1) else work.problem.top_digit(place)
-}
-
 spec fn gained(moves: [Move], place: Place, side: Side) -> Int {
   moves.sum(move => gain_from(move, place, side))
 }
 
 // What a column would hold, if its trading on each side had got only as far as this stage.
-spec fn held_at(work: Work, place: Place, stage: Stage) -> Int {
+pub spec fn held_at(work: Work, place: Place, stage: Stage) -> Int {
   made = trades_made(work)
   work.problem.top_digit(place)
     + gained(made[..min(stage.left, made.size)], place, :left)
     + gained(made[..min(stage.right, made.size)], place, :right)
 }
 
-spec fn last_stage(work: Work) -> Stage {
+pub spec fn last_stage(work: Work) -> Stage {
   Stage { left: trades_made(work).size, right: trades_made(work).size }
 }
 

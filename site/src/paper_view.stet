@@ -7,6 +7,7 @@ import ./paper { Mark, Stroke }
 import ./places { Number, Place }
 import ./session
 import ./tags { StrayTag, Tag }
+import ./top_numbers
 
 live mistaken = mistakes(session.work)
 
@@ -109,7 +110,7 @@ fn cross_out(place: Place) {
 }
 
 view TopNumber(place: Place, level: Size) {
-  live number = pairing.number_at(session.work, place, level)
+  live number = top_numbers.number_at(session.work, place, level)
   live is_crossed = level < session.work.paper.column(place).crossings()
 
   <div class="cell">

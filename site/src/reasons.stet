@@ -5,6 +5,7 @@ import ./paper { Mark }
 import ./places { Place }
 import ./route
 import ./school
+import ./top_numbers
 import ./work { Work }
 
 pub type Reason =
@@ -111,7 +112,7 @@ fn early_reason(work: Work, place: Place, level: Size) -> Reason {
   source = place.larger() else return :ahead_of_trade
 
   // A number may also grow by a join, but only a broken block takes it past the printed digit.
-  shows_new_blocks = pairing.number_at(work, place, level + 1) > work.problem.top_digit(place)
+  shows_new_blocks = top_numbers.number_at(work, place, level + 1) > work.problem.top_digit(place)
   is_waiting = shows_new_blocks and is_short_below(work, source)
   if is_waiting and work.mat.held(source) == 0 { :skipped_zero(source) } else { :ahead_of_trade }
 }
@@ -136,8 +137,8 @@ fn rewrite_reason(work: Work, place: Place, level: Size) -> Reason {
     return :no_trade
   }
 
-  before = pairing.number_at(work, place, level)
-  written = pairing.number_at(work, place, level + 1)
+  before = top_numbers.number_at(work, place, level)
+  written = top_numbers.number_at(work, place, level + 1)
   held = work.mat.held(place)
   if held == before + 10 and place.larger() is some(source) {
     if written == 10 { return :forgot_old_blocks(before) }
@@ -165,7 +166,7 @@ fn answer_reason(work: Work, place: Place) -> Reason {
 // Whether a column's answer is wrong, and is what comes of taking the top from the bottom.
 pub fn is_upside_down(work: Work, place: Place) -> Bool {
   written = work.paper.column(place).answer else return false
-  (top, bottom) = (pairing.newest_number(work, place), work.problem.bottom_digit(place))
+  (top, bottom) = (top_numbers.newest_number(work, place), work.problem.bottom_digit(place))
   top < bottom and written == bottom - top and written != work.problem.answer_digit(place)
 }
 
@@ -174,7 +175,7 @@ pub fn Diagnosis.explanation(self, work: Work) -> Text {
   held = held_in_words(work, place)
   remaining = place.amount(work.mat.remaining.at(place))
   removed = work.mat.removed.at(place)
-  (top, bottom) = (pairing.newest_number(work, place), work.problem.bottom_digit(place))
+  (top, bottom) = (top_numbers.newest_number(work, place), work.problem.bottom_digit(place))
   match @reason {
     :ahead_of_trade => "Our pencil got ahead of our hands! We still have {held}. "
       + "Let's make the trade with the blocks too."

@@ -1,5 +1,6 @@
 // Which marks a teacher hears about, and under what name.
 import json { Json }
+import ./lookahead
 import ./mistakes { mistakes, with_mat_finished }
 import ./pairing
 import ./paper { Mark }
@@ -53,8 +54,8 @@ spec fn kind(work: Work, mistake: Mark) -> Slip {
 fn begins_a_detour(work: Work, mark: Mark) -> Bool {
   :crossing(place, level) = mark else return false
   level == work.paper.column(place).rewrites.size
-    and (pairing.has_more_to_show(work, place)
-      or pairing.has_more_to_show(with_mat_finished(work), place))
+    and (lookahead.has_more_to_show(work, place)
+      or lookahead.has_more_to_show(with_mat_finished(work), place))
 }
 
 // A crossing-out is never blamed if the number that's then written above it has a partner.
@@ -72,5 +73,5 @@ pub proof fn a_crossing_is_as_good_as_its_number(
 
   claim slip_of(crossed, :crossing(place, numbers.size)) is none
 
-  pairing.a_paired_number_was_left_to_show(crossed, written, place, number)
+  lookahead.a_paired_number_was_left_to_show(crossed, written, place, number)
 }

@@ -4,6 +4,7 @@ import ./pairing { Pair, Step }
 import ./paper { Mark }
 import ./places { Place, left_to_right }
 import ./route
+import ./top_numbers
 import ./work { Work }
 
 // One step on the mat, the marks that are paired with it, and what it still lacks.
@@ -67,8 +68,8 @@ fn marks_in_words(work: Work, pairs: [Pair], step: Step, place: Place) -> Text? 
 
 pub fn mark_in_words(work: Work, mark: Mark) -> Text {
   match mark {
-    :crossing(place, level) => "crossed out {pairing.number_at(work, place, level)}"
-    :rewrite(place, level) => "wrote {pairing.number_at(work, place, level + 1)}"
+    :crossing(place, level) => "crossed out {top_numbers.number_at(work, place, level)}"
+    :rewrite(place, level) => "wrote {top_numbers.number_at(work, place, level + 1)}"
     :payback(place) => "put a little 1 by the {work.problem.bottom_digit(place)}"
     :answer(place) => {
       digit = work.paper.column(place).answer else panic("the mark is on the paper")

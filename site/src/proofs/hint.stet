@@ -26,7 +26,7 @@ proof fn strays_by_column(work: Work, strays: [Mark]) {
 
 proof fn only_the_digit_is_left(work: Work, place: Place) {
   require route.is_finished(work.problem, work.mat) and has_no_stray(work, place)
-  require pairing.shown(work, place, pairing.paired(work, place)) == work.mat.held(place)
+  require shown(work, place, pairing.paired(work, place)) == work.mat.held(place)
   claim is_complete(work, place) == school.is_correct_column(work.problem, work.paper, place)
 }
 

@@ -87,46 +87,3 @@ pub proof fn a_right_mark_fits_every_finished_mat(work: Work, mark: Mark) {
     school_numbers_fit_every_finished_mat(work, place, level + 1)
   }
 }
-
-pub proof fn a_paired_number_was_left_to_show(
-  work: Work,
-  written: Work,
-  place: Place,
-  number: Number,
-) {
-  spec numbers = work.paper.column(place).rewrites
-
-  require written.problem == work.problem and written.moves == work.moves
-  require written.paper.column(place).rewrites == numbers + [number]
-  require paired(written, place) > numbers.size
-
-  claim could_show_more(work, place)
-
-  prove every stages: List<Stage> {
-    if follows_the_mat(written, place, stages) and stages.size > numbers.size {
-      is_next_stage(work, place, stages[..numbers.size], stages[numbers.size])
-    }
-  }
-}
-
-pub proof fn a_longer_number_is_found(
-  typed: Work,
-  meant: Work,
-  place: Place,
-  under: List<Number>,
-  start: Number,
-  whole: Number,
-) {
-  require meant.problem == typed.problem and meant.moves == typed.moves
-  require typed.paper.column(place).rewrites == under + [start]
-  require meant.paper.column(place).rewrites == under + [whole]
-  require is_start_of(start, whole)
-
-  claim if paired(meant, place) > under.size { could_be_longer(typed, place) }
-
-  prove every stages: List<Stage> {
-    if follows_the_mat(meant, place, stages) and stages.size > under.size {
-      is_stage_instead(typed, place, stages[..under.size], stages[under.size], whole)
-    }
-  }
-}
