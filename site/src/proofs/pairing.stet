@@ -1,4 +1,4 @@
-// What only the proofs of pairing.stet need.
+// The steps on the way to the proofs in pairing.stet, proofs/partners.stet and proofs/orders.stet.
 part of pairing
 
 spec fn gain_at(moves: [Move], at: Int, place: Place) -> Int {
