@@ -121,11 +121,7 @@ pub fn unwritten(work: Work, place: Place) -> List<Step> {
 // An answer digit counts the blocks that are left once its column is dealt with. One that's true
 // only until the next trade doesn't count.
 pub fn is_answered(work: Work, place: Place) -> Bool {
-  claim if result {
-    work.paper.column(place).answer == (work.problem.start - work.problem.away) / place.worth % 10
-  }
-
-  // A right digit needn't wait for the other columns.
+  // The digit has to be right, but needn't wait for the other columns.
   spec digit = (work.problem.start - work.problem.away) / place.worth % 10
   claim result
     == (work.paper.column(place).answer == digit

@@ -24,17 +24,12 @@ pub fn Shelf.open_set(edit self, set: PracticeSet) { @last_set = set.sums }
 // `on_screen` is the set that's being worked in. Another may have been opened since, in a second
 // tab or before going Back.
 pub fn Shelf.keep(edit self, attempt: Attempt, on_screen: PracticeSet?) {
-  // Working on a sum of a set never loses the work on another sum of that set.
-  claim every sheet in old @sheets {
-    if on_screen is some(set) and set.sums.has(sheet.problem) {
-      sheet.problem == attempt.work.problem or @sheets.has(sheet)
-    }
-  }
-
-  // Nor does it cost a family a sum from the set that they last opened.
+  // Saving one sum never drops another from the set on the screen, or from the last opened.
   claim @last_set == old @last_set
   claim every sheet in old @sheets {
-    if @last_set.has(sheet.problem) and sheet.problem != attempt.work.problem { @sheets.has(sheet) }
+    is_on_screen = on_screen is some(set) and set.sums.has(sheet.problem)
+    is_spared = is_on_screen or @last_set.has(sheet.problem)
+    if is_spared and sheet.problem != attempt.work.problem { @sheets.has(sheet) }
   }
 
   Attempt { work, trouble } = attempt

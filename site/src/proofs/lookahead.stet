@@ -1,4 +1,4 @@
-// What the claims of lookahead.stet mean, and the lemmas that the slips and the cursor take from it.
+// What the claims of lookahead.stet mean, and its lemmas for the slips and the cursor.
 part of lookahead
 
 spec fn could_show_more(work: Work, place: Place) -> Bool {
