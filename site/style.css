@@ -1,4 +1,5 @@
 @import "stet/look";
+@import "./screens.css";
 
 @palette { color: #1f6b5a; gray: warm }
 
@@ -8,6 +9,7 @@
   --font-sans: ui-rounded, "SF Pro Rounded", "Nunito", "Segoe UI", "Liberation Sans", system-ui, sans-serif;
   --font-heading: "Iowan Old Style", "Palatino Linotype", Georgia, "Liberation Serif", serif;
   --hint: #ffd23f;
+  --done: light-dark(#dff5df, #14361f);
   --page: light-dark(#f6f0e4, #191714);
 }
 

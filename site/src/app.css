@@ -20,7 +20,7 @@ hgroup p { margin: 0.15rem 0 0 }
 
 .desk { display: grid; grid-template-columns: minmax(0, 1fr) minmax(19rem, 34%); gap: 1.25rem }
 
-@media (max-width: 740px) {
+@variant stacked {
   main { gap: 0.6rem; padding: 0.75rem 0.5rem 2rem }
   h1 { font-size: 1.4rem }
   hgroup p { display: none }
@@ -28,7 +28,7 @@ hgroup p { margin: 0.15rem 0 0 }
 }
 
 /* On a phone, the strip takes the title's place. */
-@media (max-width: 600px) {
+@variant phone {
   main { gap: 0.3rem; padding-top: 0.2rem }
   header { gap: 0 }
   .in-set hgroup { position: absolute; clip-path: inset(50%) }
@@ -36,7 +36,7 @@ hgroup p { margin: 0.15rem 0 0 }
 }
 
 /* On a laptop, the paper is shorter than the mat, which leaves room for an explanation. */
-@media (min-width: 1001px) and (max-height: 900px) {
+@variant short-laptop {
   main { gap: 0.5rem; padding-top: 0.5rem }
   h1 { font-size: 1.5rem }
   .in-set hgroup p { display: none }

@@ -52,7 +52,7 @@ input { width: 100%; min-width: 0 }
 .sharing p { flex: 1 1 18rem }
 .sharing button { flex: none }
 
-@media (max-width: 600px) {
+@variant phone {
   .lessons { grid-template-columns: repeat(2, minmax(0, 1fr)) }
   .lesson { padding: 0.5rem; font-size: 0.9rem }
   .lesson b { font-size: 1.1rem }

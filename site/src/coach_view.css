@@ -14,7 +14,7 @@
 }
 
 .hinting { background: light-dark(#fff4c7, #39300f); box-shadow: 0 0 0 2px var(--hint) }
-.done { background: light-dark(#dff5df, #14361f); box-shadow: 0 0 0 2px #3c9a58 }
+.done { background: var(--done); box-shadow: 0 0 0 2px #3c9a58 }
 
 p { margin: 0; line-height: 1.4 }
 .lead { font-size: 1.15rem; font-weight: 700 }
@@ -33,24 +33,24 @@ p { margin: 0; line-height: 1.4 }
 .buttons { display: flex; flex: none; gap: 0.4rem }
 
 /* The next sum's buttons stay clear of where "Show me" was, in case it's pressed once too often. */
-@media (min-width: 1001px) {
+@variant laptop {
   .done { justify-content: start; gap: 2rem }
 }
 
-@media (min-width: 1001px) and (max-height: 900px) {
+@variant short-laptop {
   .coach { min-height: 5rem; padding-block: 0.2rem }
 }
 
-@media (max-width: 1000px) {
+@variant up-to-tablet {
   .lead { font-size: 1rem }
   .say { font-size: 0.9rem }
 }
 
-@media (max-width: 740px) and (min-height: 600px) {
+@variant stacked:tall {
   .coach { position: sticky; top: 0.25rem; z-index: 2 }
 }
 
-@media (max-width: 600px) {
+@variant phone {
   .coach { gap: 0.5rem; min-height: 5.6rem; padding: 0.2rem 0.6rem }
   p { line-height: 1.2 }
   .lead { font-size: 0.85rem }

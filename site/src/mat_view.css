@@ -115,7 +115,7 @@
 }
 
 /* A phone has to show the paper too. */
-@media (max-width: 600px) {
+@variant phone {
   .tally { padding: 0.25rem 0 0; line-height: 1.15 }
   .blocks { max-width: clamp(66px, 100svh - 598px, 120px) }
   .moves { padding-bottom: 0.2rem }

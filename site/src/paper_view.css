@@ -128,14 +128,14 @@ input {
   to { clip-path: inset(0) }
 }
 
-@media (max-width: 740px) {
+@variant stacked {
   .paper { padding: 0.6rem }
   .tops { min-height: 6.8rem }
   h2 { font-size: 1rem }
 }
 
 /* Where height is short, the sum is smaller, and its title and help go beside it. */
-@media (max-width: 600px), (min-width: 1001px) and (max-height: 900px) {
+@variant phone, short-laptop {
   .paper { grid-template: auto 1fr / minmax(0, 1fr) 28%; gap: 0.25rem 0.5rem; padding: 0.5rem }
   h2 { font-size: 1rem }
   .sum { grid-area: 1 / 1 / 3; grid-template-columns: 1.2rem; padding-bottom: 0 }
@@ -149,7 +149,7 @@ input {
   .answer input { height: 2.5rem; font-size: 1.8rem }
 }
 
-@media (max-width: 600px) {
+@variant phone {
   .paper { padding-block: 0.3rem }
   h2 { font-size: 0.9rem }
   .how { font-size: 0.75rem }

@@ -43,17 +43,17 @@ q { grid-column: 1 / -1 }
   from { opacity: 0 }
 }
 
-@media (min-width: 741px) {
+@variant side-by-side {
   .partners { grid-area: 2 / 1 }
 }
 
-@media (min-width: 1001px) and (max-height: 900px) {
+@variant short-laptop {
   h2 { margin-bottom: 0.25rem; font-size: 1.05rem }
   .partners { grid-area: 3 / 1; padding-top: 0.5rem }
   .strays { grid-area: 2 / 2 / 4 }
 }
 
-@media (max-width: 600px) {
+@variant phone {
   section { padding-top: 0.5rem }
   .partners li { grid-template-columns: auto 1fr }
   .partners li div { grid-column: 2 }

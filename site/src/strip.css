@@ -48,7 +48,7 @@ li { flex: none; margin: 0 }
 .pick :global(svg) { width: 1em; height: 1em }
 .not_started small { color: var(--muted-foreground) }
 .started { background: light-dark(#edf3fa, #1c2633) }
-.done { background: light-dark(#dff5df, #14361f) }
+.done { background: var(--done) }
 .pick:hover, .pick[aria-current] { border-color: var(--primary-text) }
 .pick[aria-current] { box-shadow: inset 0 0 0 1px var(--primary-text) }
 
@@ -65,7 +65,7 @@ li { flex: none; margin: 0 }
   .pick[aria-current] small { color: inherit }
 }
 
-@media (max-width: 600px) {
+@variant phone {
   .strip { gap: 0.3rem }
   .summary { max-width: 3.2rem; font-size: 0.8rem; line-height: 1.15; text-align: center }
   .pick { padding: 0.15rem 0.35rem; font-size: 0.8rem }
